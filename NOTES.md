@@ -1,0 +1,23 @@
+# Notes
+
+## Open questions
+- **Are undirected graphs wanted?** The spec only says "edges". They are taken to be directed, as
+  references between objects are. The style `dir=none` hides the arrowheads, but folding still
+  counts the two directions separately.
+- **How common must an attribute be to become a default?** It's taken to need every node in a
+  cluster (or in the diagram) to set that attribute, though their values may differ. DOT can only
+  take a default back by an empty value, which not every drawing tool reads as "not set".
+
+## Rules that must always hold
+1. Moving attributes into defaults never changes how any of my nodes or edges is styled.
+2. Two different nodes never get the same identifier, even if their labels are equal.
+3. Folding never loses an edge or counts one twice. Each is drawn, counted in a combined edge, or
+   counted inside a folded cluster.
+4. Folding hides just what's in the clusters that I chose, and an edge that's rerouted still joins
+   the places where its two nodes are.
+5. Whatever is in my labels and styles is only ever text. It can't break the DOT, or add a node, a
+   field or an attribute.
+6. An edge leaves and arrives at the fields that I named, or else it's refused.
+
+## Other rules
+- The same calls always give the same text.
