@@ -1,0 +1,61 @@
+// Writes any text so that Graphviz reads it as that text, and not as syntax.
+//
+// Graphviz unwraps a value in two stages. Its lexer removes the quotes, and then the code that uses
+// the attribute reads backslash escapes and, in text that it draws, HTML entities. So a value goes
+// through one of the `escape_` functions first, and through `quote` last.
+
+// Some releases of Graphviz reject a quoted string of more than 16 KB.
+const piece_size = 4096
+
+const keywords: List<Text> = ["node", "edge", "graph", "digraph", "subgraph", "strict"]
+
+// Escapes text that's drawn, such as a label.
+pub fn escape_label(text: Str) -> Text { escape_value(text.replace("&", "&amp;")) }
+
+// Escapes a value in which Graphviz doesn't read entities, such as a color or a URL.
+pub fn escape_value(text: Str) -> Text {
+  var escaped = ""
+  for char in text.chars {
+    match char {
+      '\\' => escaped.add(`\\`)
+      '\n' => escaped.add(`\n`)
+      else => escaped.push_char(visible(char))
+    }
+  }
+
+  escaped
+}
+
+// A NUL would end the text early, and most other control characters would spoil an SVG, so each is
+// shown as its symbol from Unicode's Control Pictures.
+fn visible(char: Char) -> Char {
+  if Int(char) >= 0x20 { return char }
+  Char.of(0x2400 + u32(Int(char))) else panic("every control picture is a character")
+}
+
+// Returns escaped text as one DOT identifier, which has quotes unless it's a plain word or number.
+pub fn quote(escaped: Str) -> Text {
+  if escaped.size <= piece_size and is_bare(escaped) { return escaped }
+
+  var quoted = "\"", piece_start = 0, is_in_escape = false
+  for char in escaped.chars {
+    if quoted.size - piece_start > piece_size and not is_in_escape {
+      quoted.add(`" + "`)
+      piece_start = quoted.size
+    }
+
+    if char == '"' { quoted.push('\\') }
+    quoted.push_char(char)
+    is_in_escape = char == '\\' and not is_in_escape
+  }
+
+  quoted + "\""
+}
+
+fn is_bare(text: Str) -> Bool {
+  first = text.get(0) else return false
+  if first.is_digit() { return text.bytes.all(byte => byte.is_digit()) }
+
+  text.bytes.all(byte => byte.is_letter() or byte.is_digit() or byte == '_')
+    and not keywords.any(keyword => text.equals_no_case_ascii(keyword))
+}
