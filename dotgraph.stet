@@ -11,21 +11,49 @@ pub type Problem = problem.Problem
 pub type Style = style.Style
 
 // A directed graph whose nodes are values of your own type. Equal values are the same node.
-pub type Diagram<Node: Key + Copy + Owned> { graph: graph.Graph, positions: Map<Node, Size> }
+pub type Diagram<Node: Key + Copy + Owned> {
+  graph: graph.Graph,
+  node_positions: Map<Node, Size>,
+  cluster_positions: Map<Text, Size>,
+}
 
 // Starts an empty diagram. The style holds attributes of the whole graph, such as rankdir.
 pub fn Diagram.new(title: Str = "", style: Style = Style.plain()) -> Diagram<Node> {
+  whole = graph.Cluster { label: title, style: style.attributes, parent: graph.root }
   Diagram {
-    graph: graph.Graph { title, style: style.attributes, nodes: [], edges: [] },
-    positions: Map(),
+    graph: graph.Graph { clusters: [whole], nodes: [], edges: [] },
+    node_positions: Map(),
+    cluster_positions: Map(),
   }
 }
 
-pub fn Diagram.add_node(edit self, take node: Node, label: Str, style: Style = Style.plain())
-    fails Problem {
-  if @positions.has(node) { fail :duplicate_node }
-  @positions.put(node, @graph.nodes.size)
-  @graph.nodes.push(graph.Node { label, style: style.attributes })
+// Adds a cluster, either at the top level or inside one that has been added. Its name has to be
+// unique in the whole diagram, and is also its label unless you give it another.
+pub fn Diagram.add_cluster(
+  edit self,
+  name: Str,
+  label: Str? = none,
+  style: Style = Style.plain(),
+  inside: Str? = none,
+) fails Problem {
+  if @cluster_positions.has(name) { fail :duplicate_cluster(name) }
+  parent = @container(inside)
+  @cluster_positions[name] = @graph.clusters.size
+  @graph.clusters.push(graph.Cluster { label: label else name, style: style.attributes, parent })
+}
+
+// Adds a node that shows a text, which may have several lines.
+pub fn Diagram.add_node(
+  edit self,
+  take node: Node,
+  label: Str,
+  style: Style = Style.plain(),
+  inside: Str? = none,
+) fails Problem {
+  if @node_positions.has(node) { fail :duplicate_node }
+  cluster = @container(inside)
+  @node_positions.put(node, @graph.nodes.size)
+  @graph.nodes.push(graph.Node { label, style: style.attributes, cluster })
 }
 
 // Adds an edge between two nodes that have been added. Loops and parallel edges are fine.
@@ -36,14 +64,19 @@ pub fn Diagram.add_edge(
   label: Str = "",
   style: Style = Style.plain(),
 ) fails Problem {
-  source = @positions.get(from) else fail :unknown_source
-  target = @positions.get(to) else fail :unknown_target
+  source = @node_positions.get(from) else fail :unknown_source
+  target = @node_positions.get(to) else fail :unknown_target
   @graph.edges.push(graph.Edge { from: source, to: target, label, style: style.attributes })
 }
 
-pub fn Diagram.has_node(self, node: Node) -> Bool { @positions.has(node) }
+pub fn Diagram.has_node(self, node: Node) -> Bool { @node_positions.has(node) }
 
 // Returns the identifier that a node has in the DOT text, or none if it hasn't been added.
-pub fn Diagram.id_of(self, node: Node) -> Text? { graph.node_id(try @positions.get(node)) }
+pub fn Diagram.id_of(self, node: Node) -> Text? { graph.node_id(try @node_positions.get(node)) }
 
 pub fn Diagram.to_dot(self) -> Text { writer.write(@graph) }
+
+fn Diagram.container(self, inside: Str?) -> Size fails Problem {
+  name = inside else return graph.root
+  @cluster_positions.get(name) else fail :unknown_cluster(name)
+}

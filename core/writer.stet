@@ -1,26 +1,86 @@
 // Writes a graph as DOT text.
+//
+// The order of the statements matters. A node belongs where it's first mentioned, so the edges come
+// after all the nodes. A subgraph inherits the attributes that its parent has set so far, so each
+// cluster sets its own last.
 import ./escaping { escape_label, escape_value, quote }
-import ./graph { Graph, node_id }
+import ./graph { Cluster, Graph, cluster_id, node_id, root }
 import ./style { Attributes }
 
+// Deeper clusters aren't indented further, or the text would grow with the square of their depth.
+const deepest_indent = 16
+
+// The positions of what's directly inside a cluster.
+type Contents { nodes: List<Size> = [], clusters: List<Size> = [] }
+
+// Clusters are walked with a stack of these and not by recursion, so they may nest to any depth.
+type Visit = open(Size) | close(Size)
+
+type Output { text: Text = "", depth: Int = 0 }
+
 pub fn write(graph: Graph) -> Text {
-  var dot = "digraph \{\n"
-  for position, node in graph.nodes {
-    // Even an empty label is written, or the node would show its identifier.
-    dot += statement(node_id(position), [label_setting(node.label)] + settings(node.style))
+  contents = contents_of_clusters(graph)
+  var output = Output {}, visits: List<Visit> = [:open(root)]
+  while visits.pop() is some(visit) {
+    match visit {
+      :open(cluster) => {
+        output.open(if cluster == root { "digraph" } else { "subgraph {cluster_id(cluster)}" })
+        for node in contents[cluster].nodes { output.node(graph, node) }
+        visits.push(:close(cluster))
+        for _, inner in reverse contents[cluster].clusters { visits.push(:open(inner)) }
+      }
+      :close(cluster) => {
+        if cluster == root { output.edges(graph) }
+        output.close(graph.clusters[cluster])
+      }
+    }
   }
 
-  for edge in graph.edges {
-    dot += statement("{node_id(edge.from)} -> {node_id(edge.to)}", labeled(edge.label, edge.style))
-  }
-
-  own = labeled(graph.title, graph.style)
-  if not own.is_empty() { dot += statement("graph", own) }
-  dot + "}\n"
+  output.text
 }
 
-fn statement(subject: Str, settings: [Text]) -> Text {
-  if settings.is_empty() { "  {subject};\n" } else { "  {subject} [{settings.join(", ")}];\n" }
+fn contents_of_clusters(graph: Graph) -> List<Contents> {
+  var contents = List.filled(graph.clusters.size, Contents {})
+  for position, node in graph.nodes { contents[node.cluster].nodes.push(position) }
+  for position, cluster in graph.clusters {
+    if position != root { contents[cluster.parent].clusters.push(position) }
+  }
+
+  contents
+}
+
+fn Output.open(edit self, heading: Str) {
+  @line("{heading} \{")
+  @depth += 1
+}
+
+fn Output.close(edit self, cluster: Cluster) {
+  own = labeled(cluster.label, cluster.style)
+  if not own.is_empty() { @statement("graph", own) }
+  @depth -= 1
+  @line("}")
+}
+
+fn Output.node(edit self, graph: Graph, position: Size) {
+  node = graph.nodes[position]
+
+  // Even an empty label is written, or the node would show its identifier.
+  @statement(node_id(position), [label_setting(node.label)] + settings(node.style))
+}
+
+fn Output.edges(edit self, graph: Graph) {
+  for edge in graph.edges {
+    @statement("{node_id(edge.from)} -> {node_id(edge.to)}", labeled(edge.label, edge.style))
+  }
+}
+
+fn Output.statement(edit self, subject: Str, settings: [Text]) {
+  @line(if settings.is_empty() { "{subject};" } else { "{subject} [{settings.join(", ")}];" })
+}
+
+fn Output.line(edit self, line: Str) {
+  for _ in 0..min(@depth, deepest_indent) { @text.add("  ") }
+  @text.add("{line}\n")
 }
 
 fn labeled(label: Str, style: Attributes) -> List<Text> {
