@@ -3,10 +3,12 @@
 pub module
 
 import ./core/graph
+import ./core/label as labels
 import ./core/problem
 import ./core/style
 import ./core/writer
 
+pub type Field = labels.Field
 pub type Problem = problem.Problem
 pub type Style = style.Style
 
@@ -15,6 +17,8 @@ pub type Diagram<Node: Key + Copy + Owned> {
   graph: graph.Graph,
   node_positions: Map<Node, Size>,
   cluster_positions: Map<Text, Size>,
+  // By the position of the node, and the name of the point.
+  points: Map<(Size, Text), labels.Point>,
 }
 
 // Starts an empty diagram. The style holds attributes of the whole graph, such as rankdir.
@@ -24,6 +28,7 @@ pub fn Diagram.new(title: Str = "", style: Style = Style.plain()) -> Diagram<Nod
     graph: graph.Graph { clusters: [whole], nodes: [], edges: [] },
     node_positions: Map(),
     cluster_positions: Map(),
+    points: Map(),
   }
 }
 
@@ -50,22 +55,39 @@ pub fn Diagram.add_node(
   style: Style = Style.plain(),
   inside: Str? = none,
 ) fails Problem {
-  if @node_positions.has(node) { fail :duplicate_node }
-  cluster = @container(inside)
-  @node_positions.put(node, @graph.nodes.size)
-  @graph.nodes.push(graph.Node { label, style: style.attributes, cluster })
+  _ = @place(node, labels.of_text(label, style.attributes), style.attributes, inside)
 }
 
-// Adds an edge between two nodes that have been added. Loops and parallel edges are fine.
+// Adds a node that shows rows of fields, from top to bottom. Its shape is "record", unless the
+// style chooses "Mrecord", which has round corners.
+pub fn Diagram.add_record(
+  edit self,
+  take node: Node,
+  take rows: List<List<Field>>,
+  style: Style = Style.plain(),
+  inside: Str? = none,
+) fails Problem {
+  var attributes = style.attributes
+  shape = attributes.get_or_insert("shape", "record")
+  if not labels.is_record_shape(shape) { fail :not_a_record_shape(shape) }
+  points = labels.points_in(rows)
+  position = @place(node, :rows(rows), attributes, inside)
+  for name, point in points { @points.put((position, name), point) }
+}
+
+// Adds an edge between two nodes that have been added. Loops and parallel edges are fine. Either
+// end may name an attachment point of its node.
 pub fn Diagram.add_edge(
   edit self,
   from: Node,
   to: Node,
   label: Str = "",
   style: Style = Style.plain(),
+  from_point: Str? = none,
+  to_point: Str? = none,
 ) fails Problem {
-  source = @node_positions.get(from) else fail :unknown_source
-  target = @node_positions.get(to) else fail :unknown_target
+  source = @end(@node_positions.get(from) else fail :unknown_source, from_point)
+  target = @end(@node_positions.get(to) else fail :unknown_target, to_point)
   @graph.edges.push(graph.Edge { from: source, to: target, label, style: style.attributes })
 }
 
@@ -79,4 +101,25 @@ pub fn Diagram.to_dot(self) -> Text { writer.write(@graph) }
 fn Diagram.container(self, inside: Str?) -> Size fails Problem {
   name = inside else return graph.root
   @cluster_positions.get(name) else fail :unknown_cluster(name)
+}
+
+// Adds a node, and returns its position.
+fn Diagram.place(
+  edit self,
+  take node: Node,
+  take label: labels.Label,
+  take attributes: style.Attributes,
+  inside: Str?,
+) -> Size fails Problem {
+  if @node_positions.has(node) { fail :duplicate_node }
+  cluster = @container(inside)
+  position = @graph.nodes.size
+  @node_positions.put(node, position)
+  @graph.nodes.push(graph.Node { label, style: attributes, cluster })
+  position
+}
+
+fn Diagram.end(self, node: Size, point: Str?) -> graph.End fails Problem {
+  name = point else return graph.End { node, point: none }
+  graph.End { node, point: @points.get((node, name)) else fail :unknown_point(name) }
 }

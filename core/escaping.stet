@@ -9,6 +9,21 @@ const piece_size = 4096
 
 const keywords: List<Text> = ["node", "edge", "graph", "digraph", "subgraph", "strict"]
 
+// Escapes the text of one field in a record's label.
+pub fn escape_field(text: Str) -> Text {
+  label = escape_label(text)
+  var escaped = "", at = 0
+  for char in label.chars {
+    // A space that isn't escaped is dropped at either end of a field, or after another space.
+    is_dropped = char == ' ' and (at == 0 or at == label.size - 1 or label[at - 1] == ' ')
+    if is_dropped or char is '{' | '}' | '|' | '<' | '>' { escaped.push('\\') }
+    escaped.push_char(char)
+    at += char.utf8_size()
+  }
+
+  escaped
+}
+
 // Escapes text that's drawn, such as a label.
 pub fn escape_label(text: Str) -> Text { escape_value(text.replace("&", "&amp;")) }
 

@@ -14,6 +14,9 @@ expect escape_label("one\ntwo") == `one\ntwo`
 expect escape_label("&lt;") == "&amp;lt;"
 expect escape_value("?a=1&b=2") == "?a=1&b=2"
 expect escape_label("a\u{0}b\tc\r") == "a␀b␉c␍"
+expect escape_field("Map<K, V> \{a|b}") == `Map\<K, V\> \{a\|b\}`
+expect escape_field(" é  b ") == `\ é \ b\ `
+expect escape_field(`\|`) == `\\\|`
 
 test "a long string is written in pieces, and no escape is cut in two" {
   text = each("", "x") + each("x", "é", `\`, `"`).repeat(20_000)

@@ -5,6 +5,9 @@ pub type Problem =
   | unknown_target
   | duplicate_cluster(Text)
   | unknown_cluster(Text)
+  | duplicate_point(Text)
+  | unknown_point(Text)
+  | not_a_record_shape(Text)
   | reserved_attribute(Text)
 
 pub Problem is Shown {
@@ -15,6 +18,9 @@ pub Problem is Shown {
       :unknown_target => "the edge ends at a node that hasn't been added"
       :duplicate_cluster(name) => "there is already a cluster named \"{name}\""
       :unknown_cluster(name) => "there is no cluster named \"{name}\""
+      :duplicate_point(name) => "two fields have an attachment point named \"{name}\""
+      :unknown_point(name) => "the node has no attachment point named \"{name}\""
+      :not_a_record_shape(shape) => "fields need the shape record or Mrecord, and not \"{shape}\""
       :reserved_attribute(name) => "a style can't set \"{name}\", which the diagram sets itself"
     }
   }

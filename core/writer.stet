@@ -4,7 +4,7 @@
 // after all the nodes. A subgraph inherits the attributes that its parent has set so far, so each
 // cluster sets its own last.
 import ./escaping { escape_label, escape_value, quote }
-import ./graph { Cluster, Graph, cluster_id, node_id, root }
+import ./graph { Cluster, End, Graph, cluster_id, node_id, root }
 import ./style { Attributes }
 
 // Deeper clusters aren't indented further, or the text would grow with the square of their depth.
@@ -65,12 +65,13 @@ fn Output.node(edit self, graph: Graph, position: Size) {
   node = graph.nodes[position]
 
   // Even an empty label is written, or the node would show its identifier.
-  @statement(node_id(position), [label_setting(node.label)] + settings(node.style))
+  label = "label={quote(node.label.escaped(graph.is_sideways()))}"
+  @statement(node_id(position), [label] + settings(node.style))
 }
 
 fn Output.edges(edit self, graph: Graph) {
   for edge in graph.edges {
-    @statement("{node_id(edge.from)} -> {node_id(edge.to)}", labeled(edge.label, edge.style))
+    @statement("{end_id(edge.from)} -> {end_id(edge.to)}", labeled(edge.label, edge.style))
   }
 }
 
@@ -83,11 +84,14 @@ fn Output.line(edit self, line: Str) {
   @text.add("{line}\n")
 }
 
-fn labeled(label: Str, style: Attributes) -> List<Text> {
-  if label.is_empty() { settings(style) } else { [label_setting(label)] + settings(style) }
+fn end_id(end: End) -> Text {
+  if end.point is some(point) { "{node_id(end.node)}:{point.id()}" } else { node_id(end.node) }
 }
 
-fn label_setting(label: Str) -> Text { "label={quote(escape_label(label))}" }
+fn labeled(label: Str, style: Attributes) -> List<Text> {
+  if label.is_empty() { return settings(style) }
+  ["label={quote(escape_label(label))}"] + settings(style)
+}
 
 fn settings(style: Attributes) -> List<Text> {
   style.map((name, value) => {

@@ -1,0 +1,60 @@
+// A node's label, which is either a text or rows of fields.
+import ./escaping { escape_field, escape_label }
+import ./problem { Problem }
+import ./style { Attributes }
+
+// One cell of a label. If it names an attachment point, edges can start or end at it.
+pub data Field { text: Text, point: Text? = none }
+
+pub type Label = text(Text) | rows(List<List<Field>>)
+
+// Where a field is in its label.
+pub data Point { row: Size, column: Size }
+
+pub fn Point.id(self) -> Text { "p{@row}_{@column}" }
+
+// Graphviz reads the label of a node that has one of these shapes as fields, and no other label.
+pub fn is_record_shape(shape: Str) -> Bool { shape == "record" or shape == "Mrecord" }
+
+// Returns the label that shows a text as it is, whichever shape the style has.
+pub fn of_text(text: Str, style: Attributes) -> Label {
+  is_record = style.get("shape") is some(shape) and is_record_shape(shape)
+  if is_record { :rows([[Field { text }]]) } else { :text(text) }
+}
+
+// Returns the attachment points in some rows, by name.
+pub fn points_in(rows: [List<Field>]) -> Map<Text, Point> fails Problem {
+  var points = Map<Text, Point>()
+  for row, fields in rows {
+    for column, field in fields {
+      name = field.point else continue
+      if points.has(name) { fail :duplicate_point(name) }
+      points[name] = Point { row, column }
+    }
+  }
+
+  points
+}
+
+// Returns the label as the value of an attribute, which still needs quotes.
+//
+// Graphviz sets a record's fields side by side, or stacks them if the graph runs sideways, and each
+// pair of braces swaps the direction. Rows are to be stacked in both kinds of graph.
+pub fn Label.escaped(self, is_sideways: Bool) -> Text {
+  match self {
+    :text(text) => escape_label(text)
+    :rows(rows) => {
+      stack = List.filled_by(rows.size, row => escaped_row(row, rows[row])).join("|")
+      if is_sideways { stack } else { "\{{stack}}" }
+    }
+  }
+}
+
+fn escaped_row(row: Size, fields: [Field]) -> Text {
+  cells = List.filled_by(fields.size, column => {
+    text = escape_field(fields[column].text)
+    if fields[column].point is none { text } else { "<{Point { row, column }.id()}>{text}" }
+  })
+
+  if cells.size > 1 { "\{{cells.join("|")}}" } else { cells.join("|") }
+}

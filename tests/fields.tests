@@ -1,0 +1,54 @@
+import dotgraph { Diagram, Field, Style }
+
+fn pair() -> List<List<Field>> {
+  [
+    [Field { text: "Pair<T>" }],
+    [Field { text: "left", point: "n" }, Field { text: "right", point: "a: b" }],
+  ]
+}
+
+test "edges attach to fields, whatever their points are named" {
+  var diagram = Diagram<Int>.new()
+  diagram.add_record(1, pair())
+  diagram.add_record(2, [[Field { text: "", point: "n" }]], Style([("shape", "Mrecord")]))
+  diagram.add_edge(1, 2, from_point: "n")
+  diagram.add_edge(1, 2, from_point: "a: b", to_point: "n")
+  expect diagram.to_dot().lines() == [
+    `digraph {`,
+    `  n0 [label="{Pair\<T\>|{<p1_0>left|<p1_1>right}}", shape=record];`,
+    `  n1 [label="{<p0_0>}", shape=Mrecord];`,
+    `  n0:p1_0 -> n1;`,
+    `  n0:p1_1 -> n1:p0_0;`,
+    `}`,
+  ]
+}
+
+test "rows are still stacked in a graph that runs sideways" {
+  var diagram = Diagram<Int>.new(style: Style([("rankdir", each("LR", "RL"))]))
+  diagram.add_record(1, pair())
+  expect diagram.to_dot().contains(`label="Pair\<T\>|{<p1_0>left|<p1_1>right}"`)
+}
+
+test "a text isn't split into fields when its node has a record's shape" {
+  var diagram = Diagram<Int>.new()
+  diagram.add_node(1, "a|b", Style([("shape", each("record", "Mrecord"))]))
+  expect diagram.to_dot().contains(`label="{a\|b}"`)
+}
+
+test "a record or an edge that couldn't be drawn as asked is refused, and changes nothing" {
+  var diagram = Diagram<Int>.new()
+  diagram.add_record(1, pair())
+  diagram.add_node(2, "plain")
+  before = diagram.to_dot()
+  expect diagram.add_record(2, pair()) fails :duplicate_node
+  expect diagram.add_record(3, pair(), inside: "x") fails :unknown_cluster("x")
+  expect diagram.add_record(3, pair() + pair()) fails :duplicate_point("n")
+  expect diagram.add_record(3, pair(), Style([("shape", "oval")])) fails :not_a_record_shape("oval")
+  expect diagram.add_edge(1, 2, from_point: "left") fails :unknown_point("left")
+  expect diagram.add_edge(1, 2, to_point: "n") fails :unknown_point("n")
+  expect diagram.to_dot() == before
+
+  // The next node doesn't get the points of a record that was refused.
+  diagram.add_node(3, "plain")
+  expect diagram.add_edge(3, 1, from_point: "n") fails :unknown_point("n")
+}
