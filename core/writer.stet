@@ -3,8 +3,9 @@
 // The order of the statements matters. A node belongs where it's first mentioned, so the edges come
 // after all the nodes. A subgraph inherits the attributes that its parent has set so far, so each
 // cluster sets its own last.
+import ./defaults { Member, factor }
 import ./escaping { escape_label, escape_value, quote }
-import ./graph { Cluster, End, Graph, cluster_id, node_id, root }
+import ./graph { Cluster, Edge, End, Graph, cluster_id, node_id, root }
 import ./style { Attributes }
 
 // Deeper clusters aren't indented further, or the text would grow with the square of their depth.
@@ -20,17 +21,23 @@ type Output { text: Text = "", depth: Int = 0 }
 
 pub fn write(graph: Graph) -> Text {
   contents = contents_of_clusters(graph)
+  node_styles = factor(
+    graph.clusters.map(cluster => cluster.parent),
+    graph.nodes.map(node => Member { cluster: node.cluster, style: node.style }),
+  )
+
   var output = Output {}, visits: List<Visit> = [:open(root)]
   while visits.pop() is some(visit) {
     match visit {
       :open(cluster) => {
         output.open(if cluster == root { "digraph" } else { "subgraph {cluster_id(cluster)}" })
-        for node in contents[cluster].nodes { output.node(graph, node) }
+        output.defaults("node", node_styles.declared[cluster])
+        for node in contents[cluster].nodes { output.node(graph, node, node_styles.own[node]) }
         visits.push(:close(cluster))
         for _, inner in reverse contents[cluster].clusters { visits.push(:open(inner)) }
       }
       :close(cluster) => {
-        if cluster == root { output.edges(graph) }
+        if cluster == root { output.edges(graph.edges) }
         output.close(graph.clusters[cluster])
       }
     }
@@ -61,17 +68,24 @@ fn Output.close(edit self, cluster: Cluster) {
   @line("}")
 }
 
-fn Output.node(edit self, graph: Graph, position: Size) {
-  node = graph.nodes[position]
-
-  // Even an empty label is written, or the node would show its identifier.
-  label = "label={quote(node.label.escaped(graph.is_sideways()))}"
-  @statement(node_id(position), [label] + settings(node.style))
+fn Output.defaults(edit self, kind: Str, defaults: Attributes) {
+  if not defaults.is_empty() { @statement(kind, settings(defaults)) }
 }
 
-fn Output.edges(edit self, graph: Graph) {
-  for edge in graph.edges {
-    @statement("{end_id(edge.from)} -> {end_id(edge.to)}", labeled(edge.label, edge.style))
+// Even an empty label is written, or the node would show its identifier.
+fn Output.node(edit self, graph: Graph, position: Size, own_style: Attributes) {
+  label = graph.nodes[position].label.escaped(graph.is_sideways())
+  @statement(node_id(position), ["label={quote(label)}"] + settings(own_style))
+}
+
+fn Output.edges(edit self, edges: [Edge]) {
+  styles = factor([root], edges.map(edge => Member { cluster: root, style: edge.style }))
+  @defaults("edge", styles.declared[root])
+  for position, edge in edges {
+    @statement(
+      "{end_id(edge.from)} -> {end_id(edge.to)}",
+      labeled(edge.label, styles.own[position]),
+    )
   }
 }
 
