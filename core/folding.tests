@@ -1,0 +1,37 @@
+import ./graph { Cluster, Edge, Node }
+
+// Cluster 2 is inside cluster 1, and cluster 3 is beside them. Each node is in the cluster that has
+// its own number, so node 0 is at the top level.
+fn sample(edges: [(Size, Size)]) -> Graph {
+  parents: List<Size> = [0, 0, 1, 0]
+  Graph {
+    clusters: parents.map(parent => Cluster { label: "", style: Map(), parent }),
+    nodes: List.filled_by(4, cluster => Node { label: :text(""), style: Map(), cluster }),
+    edges: edges.map(((from, to)) => Edge { from: at(from), to: at(to), label: "", style: Map() }),
+  }
+}
+
+fn at(node: Size) -> End { End { node, point: none } }
+
+test "the outermost chosen cluster hides all that's in it" {
+  expect find_boxes(sample([]), Set.of([2])) == [none, none, 2, none]
+  expect find_boxes(sample([]), Set.of([1])) == [none, 1, 1, none]
+  expect find_boxes(sample([]), Set.of([1, 2, 3])) == [none, 1, 1, 3]
+}
+
+test "rerouted edges are combined for each direction, and untouched ones stay apart" {
+  folding = fold(sample([(0, 1), (0, 3), (2, 0), (0, 2), (0, 3), (1, 2), (2, 2)]), Set.of([1]))
+  expect folding.inner_edges == [0, 2, 0, 0]
+  expect folding.lines == [
+    Line { from: :node(at(0)), to: :box(1), originals: [0, 3] },
+    Line { from: :node(at(0)), to: :node(at(3)), originals: [1] },
+    Line { from: :box(1), to: :node(at(0)), originals: [2] },
+    Line { from: :node(at(0)), to: :node(at(3)), originals: [4] },
+  ]
+}
+
+test "edges between two boxes are combined" {
+  folding = fold(sample([(1, 3), (2, 3)]), Set.of([1, 3]))
+  expect folding.inner_edges == [0, 0, 0, 0]
+  expect folding.lines == [Line { from: :box(1), to: :box(3), originals: [0, 1] }]
+}
