@@ -4,6 +4,7 @@ pub module
 
 import ./core/graph
 import ./core/label as labels
+import ./core/picture
 import ./core/problem
 import ./core/style
 import ./core/writer
@@ -96,7 +97,15 @@ pub fn Diagram.has_node(self, node: Node) -> Bool { @node_positions.has(node) }
 // Returns the identifier that a node has in the DOT text, or none if it hasn't been added.
 pub fn Diagram.id_of(self, node: Node) -> Text? { graph.node_id(try @node_positions.get(node)) }
 
-pub fn Diagram.to_dot(self) -> Text { writer.write(@graph) }
+// Returns the whole diagram as DOT text.
+pub fn Diagram.to_dot(self) -> Text { writer.write(picture.of(@graph, Set())) }
+
+// Returns the DOT text with each of the named clusters folded into a single box. If one of them is
+// inside another, only the outer box is drawn. The diagram itself isn't changed.
+pub fn Diagram.to_folded_dot(self, clusters: [Str]) -> Text fails Problem {
+  folded = Set.of(clusters.map(name => @container(name)))
+  writer.write(picture.of(@graph, folded))
+}
 
 fn Diagram.container(self, inside: Str?) -> Size fails Problem {
   name = inside else return graph.root

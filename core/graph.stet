@@ -26,5 +26,7 @@ pub fn Graph.is_sideways(self) -> Bool {
 // Identifiers are made from positions, so nothing that a user wrote is ever part of one.
 pub fn node_id(position: Size) -> Text { "n{position}" }
 
+pub fn box_id(cluster: Size) -> Text { "folded_{cluster}" }
+
 // Graphviz only draws a frame around a subgraph whose name begins with "cluster".
 pub fn cluster_id(position: Size) -> Text { "cluster_{position}" }

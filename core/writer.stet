@@ -1,29 +1,31 @@
-// Writes a graph as DOT text.
+// Writes a picture as DOT text.
 //
 // The order of the statements matters. A node belongs where it's first mentioned, so the edges come
 // after all the nodes. A subgraph inherits the attributes that its parent has set so far, so each
 // cluster sets its own last.
 import ./defaults { Member, factor }
 import ./escaping { escape_label, escape_value, quote }
-import ./graph { Cluster, Edge, End, Graph, cluster_id, node_id, root }
+import ./folding { Anchor }
+import ./graph { Cluster, End, box_id, cluster_id, node_id, root }
+import ./picture { Arrow, Picture, Shape }
 import ./style { Attributes }
 
 // Deeper clusters aren't indented further, or the text would grow with the square of their depth.
 const deepest_indent = 16
 
 // The positions of what's directly inside a cluster.
-type Contents { nodes: List<Size> = [], clusters: List<Size> = [] }
+type Contents { shapes: List<Size> = [], clusters: List<Size> = [] }
 
 // Clusters are walked with a stack of these and not by recursion, so they may nest to any depth.
 type Visit = open(Size) | close(Size)
 
 type Output { text: Text = "", depth: Int = 0 }
 
-pub fn write(graph: Graph) -> Text {
-  contents = contents_of_clusters(graph)
-  node_styles = factor(
-    graph.clusters.map(cluster => cluster.parent),
-    graph.nodes.map(node => Member { cluster: node.cluster, style: node.style }),
+pub fn write(picture: Picture) -> Text {
+  contents = contents_of_clusters(picture)
+  styles = factor(
+    picture.clusters.map(cluster => cluster.parent),
+    picture.shapes.map(shape => Member { cluster: shape.node.cluster, style: shape.node.style }),
   )
 
   var output = Output {}, visits: List<Visit> = [:open(root)]
@@ -31,14 +33,17 @@ pub fn write(graph: Graph) -> Text {
     match visit {
       :open(cluster) => {
         output.open(if cluster == root { "digraph" } else { "subgraph {cluster_id(cluster)}" })
-        output.defaults("node", node_styles.declared[cluster])
-        for node in contents[cluster].nodes { output.node(graph, node, node_styles.own[node]) }
+        output.defaults("node", styles.declared[cluster])
+        for at in contents[cluster].shapes {
+          output.node(picture.shapes[at], styles.own[at], picture.is_sideways)
+        }
+
         visits.push(:close(cluster))
         for _, inner in reverse contents[cluster].clusters { visits.push(:open(inner)) }
       }
       :close(cluster) => {
-        if cluster == root { output.edges(graph.edges) }
-        output.close(graph.clusters[cluster])
+        if cluster == root { output.edges(picture.arrows) }
+        output.close(picture.clusters[cluster])
       }
     }
   }
@@ -46,11 +51,11 @@ pub fn write(graph: Graph) -> Text {
   output.text
 }
 
-fn contents_of_clusters(graph: Graph) -> List<Contents> {
-  var contents = List.filled(graph.clusters.size, Contents {})
-  for position, node in graph.nodes { contents[node.cluster].nodes.push(position) }
-  for position, cluster in graph.clusters {
-    if position != root { contents[cluster.parent].clusters.push(position) }
+fn contents_of_clusters(picture: Picture) -> List<Contents> {
+  var contents = List.filled(picture.clusters.size, Contents {})
+  for at, shape in picture.shapes { contents[shape.node.cluster].shapes.push(at) }
+  for at, cluster in picture.clusters {
+    if at != root and picture.is_open[at] { contents[cluster.parent].clusters.push(at) }
   }
 
   contents
@@ -73,19 +78,17 @@ fn Output.defaults(edit self, kind: Str, defaults: Attributes) {
 }
 
 // Even an empty label is written, or the node would show its identifier.
-fn Output.node(edit self, graph: Graph, position: Size, own_style: Attributes) {
-  label = graph.nodes[position].label.escaped(graph.is_sideways())
-  @statement(node_id(position), ["label={quote(label)}"] + settings(own_style))
+fn Output.node(edit self, shape: Shape, own_style: Attributes, is_sideways: Bool) {
+  label = shape.node.label.escaped(is_sideways)
+  @statement(shape.id, ["label={quote(label)}"] + settings(own_style))
 }
 
-fn Output.edges(edit self, edges: [Edge]) {
-  styles = factor([root], edges.map(edge => Member { cluster: root, style: edge.style }))
+fn Output.edges(edit self, arrows: [Arrow]) {
+  styles = factor([root], arrows.map(arrow => Member { cluster: root, style: arrow.style }))
   @defaults("edge", styles.declared[root])
-  for position, edge in edges {
-    @statement(
-      "{end_id(edge.from)} -> {end_id(edge.to)}",
-      labeled(edge.label, styles.own[position]),
-    )
+  for at, arrow in arrows {
+    ends = "{anchor_id(arrow.from)} -> {anchor_id(arrow.to)}"
+    @statement(ends, labeled(arrow.label, styles.own[at]))
   }
 }
 
@@ -98,8 +101,12 @@ fn Output.line(edit self, line: Str) {
   @text.add("{line}\n")
 }
 
-fn end_id(end: End) -> Text {
-  if end.point is some(point) { "{node_id(end.node)}:{point.id()}" } else { node_id(end.node) }
+fn anchor_id(anchor: Anchor) -> Text {
+  match anchor {
+    :node(End { node, point: none }) => node_id(node)
+    :node(End { node, point: some(point) }) => "{node_id(node)}:{point.id()}"
+    :box(cluster) => box_id(cluster)
+  }
 }
 
 fn labeled(label: Str, style: Attributes) -> List<Text> {
