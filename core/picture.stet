@@ -1,4 +1,5 @@
 // What there is to draw of a graph once its chosen clusters are folded, with labels and styles.
+import ./box_style { box_style }
 import ./folding { Anchor, Folding, Line, fold }
 import ./graph { Cluster, Edge, Graph, Node, box_id, node_id }
 import ./style { Attributes }
@@ -51,7 +52,7 @@ fn box_node(cluster: Cluster, nodes: Int, edges: Int) -> Node {
   counts = "{nodes.with_noun("node")}, {edges.with_noun("edge")}"
   Node {
     label: :text(if cluster.label.is_empty() { counts } else { "{cluster.label}\n{counts}" }),
-    style: Map.of_pairs([("shape", "box3d")]),
+    style: box_style(cluster.style),
     cluster: cluster.parent,
   }
 }

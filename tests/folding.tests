@@ -55,6 +55,15 @@ test "the names to fold can be worked out at run time" {
   expect shop().to_folded_dot(names.map(name => name[..])) == shop().to_folded_dot(["storage"])
 }
 
+test "a box looks like its cluster, and doesn't pick up the defaults of the nodes around it" {
+  var diagram = Diagram<Int>.new()
+  diagram.add_cluster("zone", style: Style([("color", "blue")]))
+  for n in 0..3 { diagram.add_node(n, "x", Style([("fontcolor", "red")])) }
+  expect diagram.to_dot().contains("node [fontcolor=red]")
+  dot = diagram.to_folded_dot(["zone"])
+  expect dot.contains(`0 edges", color=blue, shape=box3d];`) and not dot.contains("node [")
+}
+
 test "an empty cluster with no label folds into a box of counts" {
   var diagram = Diagram<Int>.new()
   diagram.add_cluster("void", label: "")

@@ -1,0 +1,23 @@
+// Takes and returns attributes as words such as "color=red". It leaves out the shape.
+fn look_of_box(cluster: Str) -> Text {
+  var box = box_style(Map.of(cluster.words().list(), word => {
+    (name, value) = word.cut('=')
+    ("{name}", "{value else ""}")
+  }))
+
+  expect box.swap_remove("shape") == "box3d"
+  box.map((name, value) => "{name}={value}").sorted().join(" ")
+}
+
+expect look_of_box("") == ""
+expect look_of_box("color=red fontname=Arial margin=20 shape=oval") == "color=red fontname=Arial"
+
+// A background becomes a fill, unless the cluster already has one.
+expect look_of_box("bgcolor=navy fontcolor=white") == "fillcolor=navy fontcolor=white style=filled"
+expect look_of_box("bgcolor=navy style=dashed") == "fillcolor=navy style=dashed,filled"
+expect look_of_box("bgcolor=navy style=filled") == "fillcolor=navy style=filled"
+expect look_of_box("bgcolor=navy style=filled fillcolor=pink") == "fillcolor=pink style=filled"
+
+// A pen's color is only for the outline, even where color was also the fill.
+expect look_of_box("color=pink pencolor=red style=filled")
+  == "color=red fillcolor=pink style=filled"
