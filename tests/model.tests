@@ -1,0 +1,241 @@
+// Builds generated diagrams, folds them, reads the DOT back, and compares what would be drawn with
+// what the spec says. The model is slow and plain, and calls nothing of the package's.
+import dotgraph { Diagram, Field, Style }
+import random
+import ./reader { Arrow, Drawing, Part, Settings, read_dot, read_record, shown }
+
+// There are only a few values of each kind, so that they often coincide.
+type Value = red | blue
+type Look { color: Value?, fontname: Value? }
+type Side = left | right
+
+// Each u8 picks one of the clusters or nodes that there are.
+type ClusterPlan { parent: u8, look: Look, is_folded: Bool }
+type NodePlan { cluster: u8, look: Look }
+type EdgePlan { from: u8, to: u8, from_side: Side?, to_side: Side?, label: Value?, look: Look }
+type Plan { clusters: List<ClusterPlan>, nodes: List<NodePlan>, edges: List<EdgePlan> }
+
+fn Look.pairs(self) -> List<(Str, Str)> {
+  var pairs = List<(Str, Str)>()
+  if @color is some(value) { pairs.push(("color", value.name)) }
+  if @fontname is some(value) { pairs.push(("fontname", value.name)) }
+  pairs
+}
+
+fn Look.settings(self) -> Settings { Map.of(@pairs(), ((name, value)) => ("{name}", "{value}")) }
+
+// Picks one of the first `count` clusters, or the top level.
+fn picked(pick: u8, count: Int) -> Int? { Size.of(Int(pick) % (count + 1) - 1) }
+
+fn Plan.parent(self, cluster: Int) -> Int? { picked(@clusters[cluster].parent, cluster) }
+fn Plan.home(self, node: Int) -> Int? { picked(@nodes[node].cluster, @clusters.size) }
+fn Plan.node(self, pick: u8) -> Int { Int(pick) % @nodes.size }
+
+// The outermost folded cluster among this one and those around it.
+fn Plan.box(self, cluster: Int?) -> Int? {
+  inner = try cluster
+  if @box(@parent(inner)) is some(outer) { return outer }
+  if @clusters[inner].is_folded { inner } else { none }
+}
+
+fn Plan.box_of_end(self, pick: u8) -> Int? { @box(@home(@node(pick))) }
+
+fn name_of(cluster: Int?) -> Text? { "c{try cluster}" }
+
+// Every node has the same label.
+fn Plan.build(self) -> Diagram<Int> {
+  var diagram = Diagram<Int>.new()
+  for n, cluster in @clusters {
+    diagram.add_cluster("c{n}", style: Style(cluster.look.pairs()), inside: name_of(@parent(n)))
+  }
+
+  for n, node in @nodes {
+    row = Side.all.map(side => Field { text: side.name, point: side.name })
+    diagram.add_record(n, [row], Style(node.look.pairs()), name_of(@home(n)))
+  }
+
+  for edge in @edges {
+    diagram.add_edge(
+      @node(edge.from),
+      @node(edge.to),
+      edge.label?.name else "",
+      Style(edge.look.pairs()),
+      edge.from_side?.name,
+      edge.to_side?.name,
+    )
+  }
+
+  diagram
+}
+
+fn label_of(settings: Settings) -> Text { shown(settings.get("label") else "") }
+
+fn look_of(settings: Settings) -> Settings {
+  settings.filter((name, _) => name != "label" and name != "shape")
+}
+
+fn counted(count: Int, noun: Str) -> Text { "{count} {noun}{if count == 1 { "" } else { "s" }}" }
+
+fn expect_nodes(plan: Plan, diagram: Diagram<Int>, drawing: Drawing) {
+  var visible = Set<Text>()
+  for n, node in plan.nodes {
+    id = diagram.id_of(n) else panic("every node was added")
+    expect drawing.nodes.has(id) == (plan.box(plan.home(n)) is none)
+    drawn = drawing.nodes.get(id) else continue
+    expect not visible.has(id)
+    visible.add(id)
+    expect look_of(drawn.settings) == node.look.settings() and drawn.settings["shape"] == "record"
+    expect label_of(drawing.subgraphs[drawn.inside].settings) == (name_of(plan.home(n)) else "")
+  }
+
+  expect drawing.nodes.count((_, drawn) => drawn.settings["shape"] == "record") == visible.size
+}
+
+fn expect_clusters(plan: Plan, drawing: Drawing) {
+  var frames = Map<Text, (Text, Settings)>(), boxes = Map<Text, (Text, Settings)>()
+  for n, cluster in plan.clusters {
+    place_and_look = (name_of(plan.parent(n)) else "", cluster.look.settings())
+    if plan.box(n) is none { frames["c{n}"] = place_and_look }
+    if plan.box(n) != n { continue }
+    nodes =
+      List.filled_by(plan.nodes.size, node => plan.box(plan.home(node))).count(box => box == n)
+    edges =
+      plan.edges.count(edge => plan.box_of_end(edge.from) == n and plan.box_of_end(edge.to) == n)
+    boxes["c{n}\n{counted(nodes, "node")}, {counted(edges, "edge")}"] = place_and_look
+  }
+
+  drawn_frames = drawing.subgraphs.filter((id, _) => id.starts_with("cluster")).values()
+  drawn_boxes = drawing.nodes.values().filter(node => node.settings["shape"] != "record")
+  for (drawn, wanted) in [(drawn_frames, frames), (drawn_boxes, boxes)] {
+    expect drawn.size == wanted.size
+    expect wanted == Map.of(drawn, shape => {
+      around = label_of(drawing.subgraphs[shape.inside].settings)
+      (label_of(shape.settings), (around, look_of(shape.settings)))
+    })
+  }
+}
+
+// An edge as a person would see it. Each end is a box's name, or a node's identifier and a field.
+data Seen { from: Text, to: Text, label: Text, look: Settings }
+
+fn wanted_end(plan: Plan, diagram: Diagram<Int>, pick: u8, side: Side?) -> Text {
+  if name_of(plan.box_of_end(pick)) is some(box) { return box }
+  "{diagram.id_of(plan.node(pick)) else panic("every node was added")} {side?.name else ""}"
+}
+
+fn drawn_end(drawing: Drawing, id: Str, port: Str) -> Text {
+  settings = drawing.nodes[id].settings
+  if settings["shape"] != "record" { return label_of(settings).lines()[0] + port }
+  if port == "" { return "{id} " }
+  record = read_record(settings["label"])
+  [:group([:group(cells)])] = record else panic("a node has one row")
+  side = Side.all.first_where(side => cells.has(:cell(port, side.name))) else panic("no such port")
+  "{id} {side.name}"
+}
+
+fn wanted_edges(plan: Plan, diagram: Diagram<Int>) -> List<Seen> {
+  all = plan.edges.map(edge => Seen {
+    from: wanted_end(plan, diagram, edge.from, edge.from_side),
+    to: wanted_end(plan, diagram, edge.to, edge.to_side),
+    label: edge.label?.name else "",
+    look: edge.look.settings(),
+  })
+
+  var wanted = List<Seen>()
+  for n, edge in all {
+    from_box = plan.box_of_end(plan.edges[n].from)
+    to_box = plan.box_of_end(plan.edges[n].to)
+    alike = all.filter(other => other.from == edge.from and other.to == edge.to)
+    if from_box is not none and from_box == to_box { continue }
+    if (from_box is none and to_box is none) or alike.size == 1 {
+      wanted.push(edge)
+    } else if not wanted.any(other => other.from == edge.from and other.to == edge.to) {
+      is_named = edge.label != "" and alike.all(other => other.label == edge.label)
+      wanted.push(Seen {
+        ..edge,
+        label: if is_named { "{edge.label} ({alike.size} edges)" } else { "{alike.size} edges" },
+        look: edge.look.filter((name, value) => alike.all(other => other.look.get(name) == value)),
+      })
+    }
+  }
+
+  wanted
+}
+
+// Adds up the edges from the drawing alone, as a person who distrusts it would.
+fn edges_accounted_for(drawing: Drawing) -> Int {
+  drawing.arrows.sum(arrow => count_in(arrow.settings) else 1)
+    + drawing.nodes.values().sum(node => count_in(node.settings) else 0)
+}
+
+fn count_in(settings: Settings) -> Int? {
+  (before, after) = (settings.get("label") else "").cut_text(" edge")
+  if after is none { none } else { (try before.replace("(", " ").words().last()).to_int() }
+}
+
+fn expect_faithful(plan: Plan) {
+  diagram = plan.build()
+  var folded = List<Text>()
+  for n, cluster in plan.clusters {
+    if cluster.is_folded { folded.push("c{n}") }
+  }
+
+  drawing = read_dot(diagram.to_folded_dot(folded.map(name => name[..])))
+
+  expect_nodes(plan, diagram, drawing)
+  expect_clusters(plan, drawing)
+  expect edges_accounted_for(drawing) == plan.edges.size
+  expect wanted_edges(plan, diagram) == drawing.arrows.map(arrow => Seen {
+    from: drawn_end(drawing, arrow.from, arrow.from_port),
+    to: drawn_end(drawing, arrow.to, arrow.to_port),
+    label: label_of(arrow.settings),
+    look: look_of(arrow.settings),
+  })
+}
+
+test "any diagram is drawn as the spec says" (first: NodePlan, plan: Plan) {
+  expect_faithful(Plan { ..plan, nodes: [first] + plan.nodes })
+}
+
+// Generated looks seldom agree for long. These mostly do, so there's much to factor and combine.
+test "busy diagrams with similar styles are drawn as the spec says" {
+  var rng = random.new(7)
+  for _ in 0..300 {
+    clusters = List.filled_by(rng.below(7), _ => {
+      ClusterPlan {
+        parent: byte(edit rng),
+        look: usual_look(edit rng),
+        is_folded: rng.below(3) == 0,
+      }
+    })
+
+    nodes = List.filled_by(1 + rng.below(14), _ => {
+      NodePlan { cluster: byte(edit rng), look: usual_look(edit rng) }
+    })
+
+    edges = List.filled_by(rng.below(30), _ => EdgePlan {
+      from: byte(edit rng),
+      to: byte(edit rng),
+      from_side: if rng.below(3) == 0 { Side.all[rng.below(2)] } else { none },
+      to_side: if rng.below(3) == 0 { Side.all[rng.below(2)] } else { none },
+      label: usual_value(edit rng),
+      look: usual_look(edit rng),
+    })
+
+    expect_faithful(Plan { clusters, nodes, edges })
+  }
+}
+
+fn byte(edit rng: random.Rng) -> u8 { u8(rng.below(256)) }
+
+fn usual_look(edit rng: random.Rng) -> Look {
+  Look { color: usual_value(edit rng), fontname: usual_value(edit rng) }
+}
+
+fn usual_value(edit rng: random.Rng) -> Value? {
+  match rng.below(12) {
+    0 => none
+    1..=3 => :blue
+    else => :red
+  }
+}
