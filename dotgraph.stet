@@ -102,7 +102,7 @@ pub fn Diagram.to_dot(self) -> Text { writer.write(picture.of(@graph, Set())) }
 
 // Returns the DOT text with each of the named clusters folded into a single box. If one of them is
 // inside another, only the outer box is drawn. The diagram itself isn't changed.
-pub fn Diagram.to_folded_dot(self, clusters: [Str]) -> Text fails Problem {
+pub fn Diagram.to_folded_dot(self, clusters: [Text]) -> Text fails Problem {
   folded = Set.of(clusters.map(name => @container(name)))
   writer.write(picture.of(@graph, folded))
 }

@@ -52,7 +52,7 @@ test "only clusters that exist can be folded" {
 
 test "the names to fold can be worked out at run time" {
   names: List<Text> = ["stor" + "age"]
-  expect shop().to_folded_dot(names.map(name => name[..])) == shop().to_folded_dot(["storage"])
+  expect shop().to_folded_dot(names) == shop().to_folded_dot(["storage"])
 }
 
 test "a box looks like its cluster, and doesn't pick up the defaults of the nodes around it" {

@@ -180,7 +180,7 @@ fn expect_faithful(plan: Plan) {
     if cluster.is_folded { folded.push("c{n}") }
   }
 
-  drawing = read_dot(diagram.to_folded_dot(folded.map(name => name[..])))
+  drawing = read_dot(diagram.to_folded_dot(folded))
 
   expect_nodes(plan, diagram, drawing)
   expect_clusters(plan, drawing)
