@@ -1,3 +1,79 @@
 # dotgraph
 
-A Stet package that writes your nodes, edges and clusters as DOT text, for Graphviz to draw.
+A Stet package that writes your nodes, edges and nested clusters as DOT text, for Graphviz to draw.
+It assigns the identifiers, escapes the labels, moves common attributes into defaults, and can fold
+clusters into single boxes. It uses no ports, and sets no limits.
+
+Add it with `stet add DIR local/dotgraph`, where DIR is this folder.
+
+```stet
+import local/dotgraph { Diagram, Field, Style }
+
+type Object = list | cell(Int)
+
+fn main() {
+  var diagram = Diagram<Object>.new("A linked list")
+  diagram.add_cluster("heap")
+  diagram.add_node(:list, "list")
+  for n in 0..3 {
+    row: List<Field> = [Field { text: "{n * 10}" }, Field { text: "next", point: "next" }]
+    diagram.add_record(:cell(n), [row], Style([("color", "blue")]), inside: "heap")
+  }
+
+  diagram.add_edge(:list, :cell(0), "head")
+  diagram.add_edge(:list, :cell(2), "tail")
+  for n in 0..2 { diagram.add_edge(:cell(n), :cell(n + 1), from_point: "next") }
+
+  Console.print(diagram.to_dot())
+  Console.print(diagram.to_folded_dot(["heap"]))
+}
+```
+
+The second text that it prints is:
+
+```dot
+digraph {
+  n0 [label=list];
+  folded_1 [label="heap\n3 nodes, 2 edges", shape=box3d];
+  n0 -> folded_1 [label="2 edges"];
+  graph [label="A linked list"];
+}
+```
+
+Save either one, and draw it with `dot -Tsvg list.dot -o list.svg`. demo/main.stet is a longer
+example, which folds the clusters that you name:
+
+    stet build demo/main.stet -o tmp/demo && tmp/demo orders
+
+## Calls
+
+| Call | What it does |
+|-|-|
+| `Diagram<Node>.new(title?, style?)` | Starts a directed graph. `Node` is any type that can be a Map's key, and equal values are the same node. For an object with floats in it, use its id. |
+| `add_cluster(name, label?, style?, inside?)` | Adds a cluster. Its name is unique in the diagram, and is its label unless you give one. |
+| `add_node(node, label, style?, inside?)` | Adds a node that shows a text. |
+| `add_record(node, rows, style?, inside?)` | Adds a node that shows rows of `Field { text, point? }`. Its shape is `record`, or `Mrecord` if the style says so. |
+| `add_edge(from, to, label?, style?, from_point?, to_point?)` | Adds an edge, which may attach to a field by the name of its point. |
+| `has_node(node)`, `id_of(node)` | Says whether a node was added, and returns its identifier in the DOT text. |
+| `to_dot()` | Returns the DOT text. |
+| `to_folded_dot(names)` | Returns it with those clusters folded. The diagram isn't changed. |
+| `Style(pairs)`, `Style.plain()`, `set(name, value)` | Makes or changes a set of Graphviz attributes. |
+
+Add a cluster before what's inside it, and nodes before their edges. A call fails with a `Problem`,
+and changes nothing, if it repeats a node, a cluster or a record's point, or names one that isn't
+there. So does a style that sets `label`, `headport`, `tailport` or `key`, and a record with any
+other shape.
+
+Labels and values are plain text, with `"\n"` for a new line. Graphviz's own escapes, such as `\N`
+and `\l`, and HTML are shown as they're written. A style applies to just the thing that it's given
+to, so a cluster's isn't inherited by what's inside it.
+
+## Folding
+
+- A folded cluster becomes one box, which shows its label and counts the nodes and edges inside it,
+  at any depth. If folded clusters nest, only the outermost is drawn.
+- An edge to or from a hidden node is rerouted to the box. It keeps its label and style, and its
+  attachment point on a node that's still visible.
+- Rerouted edges with the same ends, points and direction become one, labeled "3 edges", or
+  "calls (3 edges)" if they were all labeled "calls". It has the attributes that they all agree on.
+- Edges between visible nodes are left as they are.
