@@ -1,6 +1,6 @@
 // Works out what's hidden, and where each edge goes, when some clusters are folded into boxes. A
 // box is known by the position of its cluster.
-import ./graph { End, Graph, root }
+import ./graph { Cluster, End, Graph, root }
 
 // Where an end of an edge is drawn.
 pub type Anchor = node(End) | box(Size)
@@ -19,24 +19,114 @@ pub data Folding {
 type Route = untouched(position: Size, from: End, to: End) | rerouted(Anchor, Anchor) | inside(Size)
 
 pub fn fold(graph: Graph, chosen: Set<Size>) -> Folding {
-  boxes = find_boxes(graph, chosen)
-  positions: List<Size> = List.filled_by(graph.edges.size, position => position)
+  require graph.is_valid()
+  claim are_boxes(graph.clusters, chosen, result.boxes)
+
+  // Each box counts just the edges that have both ends in it.
+  claim result.inner_edges.size == graph.clusters.size
+  claim every box, count in result.inner_edges {
+    count == range_list(0, graph.edges.size).count(at => hider(graph, result.boxes, at) == box)
+  }
+
+  // Every other edge is in a line, and that line is drawn between the right places.
+  claim every at in 0..graph.edges.size {
+    hider(graph, result.boxes, at) is not none
+      or any line in result.lines { line.originals.has(at) }
+  }
+
+  claim every line in result.lines { is_faithful(graph, result.boxes, line) }
+
+  // So if the total is right too, no edge is counted twice.
+  claim result.lines.sum(line => line.originals.size) + result.inner_edges.sum() == graph.edges.size
+
+  boxes = find_boxes(graph.clusters, chosen)
+  routes = group_edges(graph, boxes)
   var inner_edges = List.filled(graph.clusters.size, 0), lines = List<Line>()
-  for route, originals in positions.group_by(position => route_of(graph, boxes, position)) {
-    match route {
+  spec groups = routes.entry_list()
+  for done in 0..routes.size {
+    invariant inner_edges.size == graph.clusters.size
+    invariant lines.sum(line => line.originals.size) + inner_edges.sum()
+      == groups[..done].sum(group => group.value.size)
+    invariant every line in lines { is_faithful(graph, boxes, line) }
+    invariant every box: Size {
+      if box < inner_edges.size {
+        inner_edges[box]
+          == if routes.position(:inside(box)) is some(at) and at < done {
+            groups[at].value.size
+          } else {
+            0
+          }
+      }
+    }
+
+    invariant every at in 0..done {
+      groups[at].key is :inside(_) or any line in lines { line.originals == groups[at].value }
+    }
+
+    originals = routes.value_at(done)
+    match routes.key_at(done) {
       :untouched(_, from, to) => lines.push(Line { from: :node(from), to: :node(to), originals })
       :rerouted(from, to) => lines.push(Line { from, to, originals })
-      :inside(box) => inner_edges[box] += originals.size
+      :inside(box) => inner_edges[box] = originals.size
     }
   }
 
   Folding { boxes, inner_edges, lines }
 }
 
+// Returns the positions of the edges that take each route.
+fn group_edges(graph: Graph, boxes: [Size?]) -> Map<Route, List<Size>> {
+  proved require graph.is_valid(), boxes.size == graph.clusters.size
+  claim result.entry_list().sum(group => group.value.size) == graph.edges.size
+  claim every route, originals in result {
+    originals.size > 0
+      and (originals.size == 1 or route is not :untouched(_, _, _))
+      and every at in originals { at < graph.edges.size and takes(graph, boxes, at, route) }
+  }
+
+  claim every at in 0..graph.edges.size {
+    result.get(route_of(graph, boxes, at)) is some(originals) and originals.has(at)
+  }
+
+  claim every box: Size {
+    (result.get(:inside(box))?.size else 0)
+      == range_list(0, graph.edges.size).count(at => hider(graph, boxes, at) == box)
+  }
+
+  var routes = Map<Route, List<Size>>()
+  for position in 0..graph.edges.size {
+    invariant routes.entry_list().sum(group => group.value.size) == position
+    invariant every route, originals in routes {
+      originals.size > 0
+        and (originals.size == 1 or route is not :untouched(_, _, _))
+        and every at in originals { at < position and takes(graph, boxes, at, route) }
+    }
+
+    invariant every at in 0..position {
+      routes.get(route_of(graph, boxes, at)) is some(originals) and originals.has(at)
+    }
+
+    invariant every box: Size {
+      (routes.get(:inside(box))?.size else 0)
+        == range_list(0, position).count(at => hider(graph, boxes, at) == box)
+    }
+
+    routes.get_or_insert(route_of(graph, boxes, position), []).push(position)
+  }
+
+  routes
+}
+
 // A cluster's contents are hidden by the outermost chosen cluster among itself and those around it.
-fn find_boxes(graph: Graph, chosen: Set<Size>) -> List<Size?> {
+fn find_boxes(clusters: [Cluster], chosen: Set<Size>) -> List<Size?> {
+  require every at in 1..clusters.size { clusters[at].parent < at }
+  claim are_boxes(clusters, chosen, result)
+
   var boxes = List<Size?>()
-  for position, cluster in graph.clusters {
+  for position, cluster in clusters {
+    invariant boxes.size == position
+    invariant every done in 0..position { is_box_of(clusters, chosen, done, boxes[done]) }
+
     own: Size? = if chosen.has(position) { position } else { none }
     boxes.push(if position == root { none } else { boxes[cluster.parent] else own })
   }
@@ -45,6 +135,8 @@ fn find_boxes(graph: Graph, chosen: Set<Size>) -> List<Size?> {
 }
 
 fn route_of(graph: Graph, boxes: [Size?], position: Size) -> Route {
+  claim takes(graph, boxes, position, result)
+
   edge = graph.edges[position]
   match (anchor_of(graph, boxes, edge.from), anchor_of(graph, boxes, edge.to)) {
     (:node(from), :node(to)) => :untouched(position, from, to)
@@ -55,4 +147,71 @@ fn route_of(graph: Graph, boxes: [Size?], position: Size) -> Route {
 
 fn anchor_of(graph: Graph, boxes: [Size?], end: End) -> Anchor {
   if boxes[graph.nodes[end.node].cluster] is some(box) { :box(box) } else { :node(end) }
+}
+
+// The rest is only for the claims.
+
+// A cluster and all those around it, from the outside in. The whole diagram isn't one of them.
+spec fn nest_of(clusters: [Cluster], cluster: Int) -> [Int] {
+  decreases max(cluster, 0)
+
+  if not (root < cluster < clusters.size and clusters[cluster].parent < cluster) { return [] }
+  nest_of(clusters, clusters[cluster].parent) + [cluster]
+}
+
+spec fn is_box_of(clusters: [Cluster], chosen: Set<Size>, cluster: Int, box: Size?) -> Bool {
+  folded =
+    nest_of(clusters, cluster).filter(each => each >= 0 and each <= 1 << 48 and chosen.has(each))
+  if box is some(outermost) { folded.size > 0 and folded[0] == outermost } else { folded.size == 0 }
+}
+
+spec fn are_boxes(clusters: [Cluster], chosen: Set<Size>, boxes: [Size?]) -> Bool {
+  boxes.size == clusters.size and every at, box in boxes { is_box_of(clusters, chosen, at, box) }
+}
+
+// The box that hides a node, if any does.
+spec fn box_around(graph: Graph, boxes: [Size?], node: Int) -> Size? {
+  try boxes.get((try graph.nodes.get(node)).cluster)
+}
+
+// The box that hides both ends of an edge, if any does.
+spec fn hider(graph: Graph, boxes: [Size?], position: Int) -> Size? {
+  edge = try graph.edges.get(position)
+  box = box_around(graph, boxes, edge.from.node)
+  if box == box_around(graph, boxes, edge.to.node) { box } else { none }
+}
+
+// An end stays exactly where it was, unless its node is hidden. Then it's at that node's box.
+spec fn shows_end(graph: Graph, boxes: [Size?], anchor: Anchor, end: End) -> Bool {
+  match anchor {
+    :node(drawn) => drawn == end and box_around(graph, boxes, end.node) is none
+    :box(box) => box_around(graph, boxes, end.node) == box
+  }
+}
+
+// The line stands for real edges that no box counts, and for just one if it touches no box.
+spec fn is_faithful(graph: Graph, boxes: [Size?], line: Line) -> Bool {
+  line.originals.size > 0
+    and (line.originals.size == 1 or line.from is :box(_) or line.to is :box(_))
+    and every at in line.originals {
+      at < graph.edges.size
+        and hider(graph, boxes, at) is none
+        and shows_end(graph, boxes, line.from, graph.edges[at].from)
+        and shows_end(graph, boxes, line.to, graph.edges[at].to)
+    }
+}
+
+spec fn takes(graph: Graph, boxes: [Size?], position: Int, route: Route) -> Bool {
+  edge = graph.edges.get(position) else return false
+  match route {
+    :untouched(own, from, to) => own == position
+      and hider(graph, boxes, position) is none
+      and shows_end(graph, boxes, :node(from), edge.from)
+      and shows_end(graph, boxes, :node(to), edge.to)
+    :rerouted(from, to) => (from is :box(_) or to is :box(_))
+      and hider(graph, boxes, position) is none
+      and shows_end(graph, boxes, from, edge.from)
+      and shows_end(graph, boxes, to, edge.to)
+    :inside(box) => hider(graph, boxes, position) == box
+  }
 }

@@ -1,4 +1,4 @@
-import ./graph { Cluster, Edge, Node }
+import ./graph { Edge, Node }
 
 // Cluster 2 is inside cluster 1, and cluster 3 is beside them. Each node is in the cluster that has
 // its own number, so node 0 is at the top level.
@@ -14,9 +14,9 @@ fn sample(edges: [(Size, Size)]) -> Graph {
 fn at(node: Size) -> End { End { node, point: none } }
 
 test "the outermost chosen cluster hides all that's in it" {
-  expect find_boxes(sample([]), Set.of([2])) == [none, none, 2, none]
-  expect find_boxes(sample([]), Set.of([1])) == [none, 1, 1, none]
-  expect find_boxes(sample([]), Set.of([1, 2, 3])) == [none, 1, 1, 3]
+  expect find_boxes(sample([]).clusters, Set.of([2])) == [none, none, 2, none]
+  expect find_boxes(sample([]).clusters, Set.of([1])) == [none, 1, 1, none]
+  expect find_boxes(sample([]).clusters, Set.of([1, 2, 3])) == [none, 1, 1, 3]
 }
 
 test "rerouted edges are combined for each direction, and untouched ones stay apart" {

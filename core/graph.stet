@@ -17,6 +17,14 @@ pub data Edge { from: End, to: End, label: Text, style: Attributes }
 
 pub data Graph { clusters: List<Cluster>, nodes: List<Node>, edges: List<Edge> }
 
+// Whether the clusters form a tree, and every position refers to something.
+pub fn Graph.is_valid(self) -> Bool {
+  @clusters.size > 0
+    and (every at in 1..@clusters.size { @clusters[at].parent < at })
+    and (@nodes.all(node => node.cluster < @clusters.size))
+    and @edges.all(edge => edge.from.node < @nodes.size and edge.to.node < @nodes.size)
+}
+
 // Whether the graph is laid out from left to right, or from right to left.
 pub fn Graph.is_sideways(self) -> Bool {
   @clusters[root].style.get("rankdir") is some(direction)
