@@ -21,6 +21,12 @@ pub type Diagram<Node: Key + Copy + Owned> {
   // By the position of the node, and the name of the point.
   points: Map<(Size, Text), labels.Point>,
 }
+  // No two nodes have the same position, and so none have the same identifier.
+  claim every node, position in @node_positions {
+    position < @graph.nodes.size and every other, others_position in @node_positions {
+      other == node or others_position != position
+    }
+  }
 
 // Starts an empty diagram. The style holds attributes of the whole graph, such as rankdir.
 pub fn Diagram.new(title: Str = "", style: Style = Style.plain()) -> Diagram<Node> {
@@ -95,7 +101,11 @@ pub fn Diagram.add_edge(
 pub fn Diagram.has_node(self, node: Node) -> Bool { @node_positions.has(node) }
 
 // Returns the identifier that a node has in the DOT text, or none if it hasn't been added.
-pub fn Diagram.id_of(self, node: Node) -> Text? { graph.node_id(try @node_positions.get(node)) }
+pub fn Diagram.id_of(self, node: Node) -> Text? {
+  claim (result is not none) == @has_node(node)
+
+  graph.node_id(try @node_positions.get(node))
+}
 
 // Returns the whole diagram as DOT text.
 pub fn Diagram.to_dot(self) -> Text { writer.write(picture.of(@graph, Set())) }
@@ -120,6 +130,8 @@ fn Diagram.place(
   take attributes: style.Attributes,
   inside: Str?,
 ) -> Size fails Problem {
+  claim if succeeds { @has_node(old node) }
+
   if @node_positions.has(node) { fail :duplicate_node }
   cluster = @container(inside)
   position = @graph.nodes.size
