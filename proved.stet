@@ -13,6 +13,4 @@ pub proof fn positions_have_their_own_ids(a: Size, b: Size) {
   claim a == b
     or (node_id(a) != node_id(b) and box_id(a) != box_id(b) and cluster_id(a) != cluster_id(b))
   claim node_id(a) != box_id(b) and node_id(a) != cluster_id(b) and box_id(a) != cluster_id(b)
-
-  distinct_ints_print_differently(a, b)
 }

@@ -64,7 +64,6 @@ fn declare_defaults(parents: [Size], polls: [Poll]) -> (List<Attributes>, List<A
   var in_force = List<Attributes>(), declared = List<Attributes>()
   for cluster, parent in parents {
     invariant in_force.size == cluster and declared.size == cluster
-    invariant every done in 0..cluster { polls[done].allows(in_force[done]) }
     invariant every done in 0..cluster { is_declared(parents, in_force, declared, done) }
 
     inherited = if cluster == root { Attributes() } else { in_force[parent] }
@@ -102,7 +101,6 @@ fn poll_clusters(parents: [Size], members: [Member]) -> List<Poll> {
 
   var polls = List.filled(parents.size, Poll {})
   for at, member in members {
-    invariant polls.size == parents.size
     invariant every done in 0..at { polls[members[done].cluster].has_heard(members[done].style) }
 
     polls[member.cluster].vote(member.style)
@@ -110,7 +108,6 @@ fn poll_clusters(parents: [Size], members: [Member]) -> List<Poll> {
 
   for cluster in reverse 1..parents.size {
     invariant polls.size == parents.size and is_passed_up(parents, polls, cluster)
-    invariant every member in members { polls[member.cluster].has_heard(member.style) }
 
     if polls[cluster].has_voters { polls[parents[cluster]].vote(polls[cluster].winners()) }
   }

@@ -102,15 +102,6 @@ fn group_edges(graph: Graph, boxes: [Size?]) -> Map<Route, List<Size>> {
         and every at in originals { at < position and takes(graph, boxes, at, route) }
     }
 
-    invariant every at in 0..position {
-      routes.get(route_of(graph, boxes, at)) is some(originals) and originals.has(at)
-    }
-
-    invariant every box: Size {
-      (routes.get(:inside(box))?.size else 0)
-        == range_list(0, position).count(at => hider(graph, boxes, at) == box)
-    }
-
     routes.get_or_insert(route_of(graph, boxes, position), []).push(position)
   }
 
