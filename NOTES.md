@@ -21,3 +21,13 @@
 
 ## Other rules
 - The same calls always give the same text.
+- Nodes are identified as `n0`, `n1` and so on, in the order in which they were added. Clusters are
+  `cluster_1` and so on, and the box of `cluster_1` is `folded_1`. Folding changes no identifier.
+- A default is the attribute's commonest value, and is only declared where it saves settings. Each
+  inner cluster counts as one vote. Labels never become defaults.
+- A box takes its cluster's colors, line style, font, tooltip and link, and has the shape `box3d`.
+  It's visible even if the cluster's frame wasn't.
+- A record's rows are stacked from top to bottom, whichever `rankdir` the diagram's style has.
+- A control character other than a new line is shown as its symbol, such as ␉ for a tab.
+- A backslash in any value is doubled, so write an image's path with `/`.
+- A cluster with no nodes is written, though Graphviz draws no frame for it. It can be folded.

@@ -13,10 +13,13 @@ pub fn box_style(cluster: Attributes) -> Attributes {
   var box = cluster.filter((name, _) => carried_over.has(name))
   box["shape"] = "box3d"
 
-  // A node has neither bgcolor nor pencolor. Without them, a light label could lose its dark
-  // ground.
-  line_style = cluster.get("style") else ""
-  is_filled = line_style.contains("filled") or line_style.contains("radial")
+  // An invisible cluster still shows its contents, so the box that stands for them has to show.
+  styles = (cluster.get("style") else "").split(',').map(word => word.trim())
+  line_style = styles.filter(word => not word.starts_with("invis")).join(",")
+  if line_style == "" { box.swap_remove("style") } else { box["style"] = line_style }
+
+  // A node has no bgcolor. If that were dropped, a light label could lose its dark background.
+  is_filled = styles.has("filled") or styles.has("radial")
   if is_filled and (cluster.get("fillcolor") else cluster.get("color")) is some(fill) {
     box["fillcolor"] = fill
   } else if cluster.get("bgcolor") is some(background) {

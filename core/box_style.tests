@@ -21,3 +21,7 @@ expect look_of_box("bgcolor=navy style=filled fillcolor=pink") == "fillcolor=pin
 // A pen's color is only for the outline, even where color was also the fill.
 expect look_of_box("color=pink pencolor=red style=filled")
   == "color=red fillcolor=pink style=filled"
+
+// A box is never invisible, or its counts would be too.
+expect look_of_box("style=invis") == ""
+expect look_of_box("style=invisible,bold") == "style=bold"
