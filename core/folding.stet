@@ -143,17 +143,16 @@ fn anchor_of(graph: Graph, boxes: [Size?], end: End) -> Anchor {
 // The rest is only for the claims.
 
 // A cluster and all those around it, from the outside in. The whole diagram isn't one of them.
-spec fn nest_of(clusters: [Cluster], cluster: Int) -> [Int] {
-  decreases max(cluster, 0)
+spec fn nest_of(clusters: [Cluster], cluster: Size) -> [Size] {
+  decreases cluster
 
   if not (root < cluster < clusters.size and clusters[cluster].parent < cluster) { return [] }
   nest_of(clusters, clusters[cluster].parent) + [cluster]
 }
 
-spec fn is_box_of(clusters: [Cluster], chosen: Set<Size>, cluster: Int, box: Size?) -> Bool {
-  folded =
-    nest_of(clusters, cluster).filter(each => each >= 0 and each <= 1 << 48 and chosen.has(each))
-  if box is some(outermost) { folded.size > 0 and folded[0] == outermost } else { folded.size == 0 }
+// The box is the outermost chosen cluster of the nest, and there's none if none was chosen.
+spec fn is_box_of(clusters: [Cluster], chosen: Set<Size>, cluster: Size, box: Size?) -> Bool {
+  box == nest_of(clusters, cluster).filter(each => chosen.has(each)).first()
 }
 
 spec fn are_boxes(clusters: [Cluster], chosen: Set<Size>, boxes: [Size?]) -> Bool {
@@ -192,6 +191,7 @@ spec fn is_faithful(graph: Graph, boxes: [Size?], line: Line) -> Bool {
     }
 }
 
+// The route is the right one for the edge at this position.
 spec fn takes(graph: Graph, boxes: [Size?], position: Int, route: Route) -> Bool {
   edge = graph.edges.get(position) else return false
   match route {
