@@ -77,3 +77,26 @@ to, so a cluster's isn't inherited by what's inside it.
 - Rerouted edges with the same ends, points and direction become one, labeled "3 edges", or
   "calls (3 edges)" if they were all labeled "calls". It has the attributes that they all agree on.
 - Edges between visible nodes are left as they are.
+
+## What's proved, and what's tested
+
+Proved for every diagram:
+- **Factoring defaults changes no style.** Looking up any attribute of a node or an edge, first in
+  its own settings and then in the defaults around it, gives the value that it had, or nothing if it
+  had none.
+- **Different nodes have different identifiers,** whatever their labels, and no node's identifier is
+  also a box's or a cluster's. The proof is checked with Int as the type of the nodes.
+- **Folding accounts for each edge exactly once.** A box counts just the edges with both ends inside
+  it. Every other edge belongs to one edge to draw, whose ends are its own nodes and points, or else
+  the outermost folded clusters around them. Edges between visible nodes are never combined.
+
+Those proofs stop before the text is written. Turning their results into DOT is only tested: the
+escaping, the fields and their points, which nodes and frames appear, the counts as they're printed,
+and the styles of boxes and combined edges. So are refusals, and that rerouted edges with the same
+ends are always combined. The tests read the text back and compare it with a plain model, on
+generated diagrams and hostile labels. Their DOT reader is their own, written from Graphviz's rules.
+The output hasn't yet been run through Graphviz itself.
+
+That the clusters form a tree, and that each stored position refers to something, is checked on every
+call that writes DOT. test/large.stet writes 200,000 nodes and 600,000 edges, which takes about a
+second and 750 MB.
