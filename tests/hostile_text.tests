@@ -1,6 +1,6 @@
 // Whatever a label, a name or a value holds, a drawing tool reads it back as that text.
 import dotgraph { Diagram, Field, Style }
-import ./reader { Part, read_dot, read_record, shown }
+import ./reader { Part, read_dot, read_record, shown, used }
 
 table Piece   | written: Str | drawn: Str {
   letter      | "n"          | "n"
@@ -43,6 +43,72 @@ fn expect_round_trip(text: Str, drawn: Str) {
   expect arrow.to_port != ""
   expect read_record(drawing.nodes[arrow.to].settings["label"])
     == [:group([cell, :group([:cell(arrow.to_port, drawn), cell])])]
+}
+
+// Graphviz shows these as it does a label, and so reads entities in them.
+const drawn_attributes: List<Text> = [
+  "xlabel", "headlabel", "taillabel",
+  "tooltip", "edgetooltip", "headtooltip", "tailtooltip", "labeltooltip",
+]
+
+// There are enough equal styles that they're written as defaults as well as on their own.
+fn expect_values_round_trip(text: Str, drawn: Str) {
+  var style = Style([("URL", text), ("fontname", text)])
+  for name in drawn_attributes { style.set(name, text) }
+  var diagram = Diagram<Int>.new(style: style)
+  diagram.add_cluster("cluster", style: style)
+  diagram.add_node(0, "", style)
+  for n in 1..3 {
+    diagram.add_node(n, "", style, inside: "cluster")
+    diagram.add_edge(0, n, style: style)
+  }
+
+  drawing = read_dot(diagram.to_dot())
+  expect drawing.nodes.size == 3 and drawing.subgraphs.size == 2 and drawing.arrows.size == 2
+  shapes = drawing.nodes.values() + drawing.subgraphs.values()
+  for settings in shapes.map(it => it.settings) + drawing.arrows.map(it => it.settings) {
+    expect settings.count((name, _) => name != "label") == style.attributes.size
+    for name in drawn_attributes { expect shown(settings[name]) == drawn }
+    expect used(settings["URL"]) == drawn and used(settings["fontname"]) == drawn
+  }
+}
+
+// A box's label and a combined edge's are made from what the user wrote.
+fn expect_folded_round_trip(text: Str, drawn: Str) {
+  style = Style([("tooltip", text), ("URL", text)])
+  var diagram = Diagram<Int>.new()
+  diagram.add_cluster(text, style: style)
+  diagram.add_node(0, "")
+  diagram.add_node(1, "", inside: text)
+  for _ in 0..2 { diagram.add_edge(0, 1, text, style) }
+
+  drawing = read_dot(diagram.to_folded_dot([text]))
+  expect drawing.nodes.size == 2 and drawing.subgraphs.size == 1 and drawing.arrows.size == 1
+  arrow = drawing.arrows[0]
+  box = drawing.nodes[arrow.to]
+  expect shown(box.settings["label"]) == "{drawn}\n1 node, 0 edges"
+  expect shown(arrow.settings["label"]) == "{drawn} (2 edges)"
+  for settings in [box.settings, arrow.settings] {
+    expect shown(settings["tooltip"]) == drawn and used(settings["URL"]) == drawn
+  }
+}
+
+test "every two pieces read back from each kind of attribute, and from what folding draws" {
+  for a in Piece.all {
+    for b in Piece.all {
+      expect_values_round_trip(a.written + b.written, a.drawn + b.drawn)
+      expect_folded_round_trip(a.written + b.written, a.drawn + b.drawn)
+    }
+  }
+}
+
+test "each control character but a new line is shown as its symbol, wherever it is" {
+  drawn = "␀␁␂␃␄␅␆␇␈␉\n␋␌␍␎␏␐␑␒␓␔␕␖␗␘␙␚␛␜␝␞␟"
+  var text = ""
+  for code in 0..0x20 { text.push_char(Char(u8(code))) }
+  expect_round_trip(text, drawn)
+  expect_values_round_trip(text, drawn)
+  expect_folded_round_trip(text, drawn)
 }
 
 test "any mix of DOT's syntax reads back as text" (pieces: List<Piece>) {

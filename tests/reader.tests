@@ -24,6 +24,7 @@ const word = ascii_set_where(c => c is 'a'..='z' | 'A'..='Z' | '0'..='9' | '_')
 
 pub fn read_dot(dot: Str) -> Drawing {
   var input = scan.new(dot), drawing = Drawing {}
+  if dot.bytes.any(byte => byte < ' ' and byte != '\n') { fail input.error("a control character") }
   input.expect_token("digraph")
   read_body(edit input, edit drawing, "", "", Scope {})
   input.expect_end()
@@ -153,6 +154,9 @@ pub fn shown(label: Str) -> Text {
 
   text
 }
+
+// Returns the text of a value that isn't drawn, such as a URL, in which an entity means nothing.
+pub fn used(value: Str) -> Text { shown(value.replace("&", "&amp;")) }
 
 // A part of a record. Each group is set across the direction of the one that it's in.
 pub type Part = cell(port: Text, text: Text) | group(List<Part>)
