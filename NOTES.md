@@ -28,6 +28,7 @@
 - A box takes its cluster's colors, line style, font, tooltip and link, and has the shape `box3d`.
   It's visible even if the cluster's frame wasn't.
 - A record's rows are stacked from top to bottom, whichever `rankdir` the diagram's style has.
-- A control character other than a new line is shown as its symbol, such as ␉ for a tab.
+- A control character other than a new line is shown as its symbol, such as ␉ for a tab. Those from
+  U+0080 to U+009F have no symbols, and are written as they are.
 - A backslash in any value is doubled, so write an image's path with `/`.
 - A cluster with no nodes is written, though Graphviz draws no frame for it. It can be folded.

@@ -44,6 +44,7 @@ pub fn escape_value(text: Str) -> Text {
 // A NUL would end the text early, and most other control characters would spoil an SVG, so each is
 // shown as its symbol from Unicode's Control Pictures.
 fn visible(char: Char) -> Char {
+  if char == '\u{7f}' { return '␡' }
   if Int(char) >= 0x20 { return char }
   Char.of(0x2400 + u32(Int(char))) else panic("every control picture is a character")
 }

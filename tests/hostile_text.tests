@@ -22,6 +22,9 @@ table Piece   | written: Str | drawn: Str {
   wide        | "猫"         | "猫"
 }
 
+// What's drawn for each character from U+0000 to U+001F.
+const first_symbols = "␀␁␂␃␄␅␆␇␈␉\n␋␌␍␎␏␐␑␒␓␔␕␖␗␘␙␚␛␜␝␞␟"
+
 fn expect_round_trip(text: Str, drawn: Str) {
   style = Style([("xlabel", text), (text + "!", "odd")])
   var diagram = Diagram<Int>.new(text, style)
@@ -103,9 +106,10 @@ test "every two pieces read back from each kind of attribute, and from what fold
 }
 
 test "each control character but a new line is shown as its symbol, wherever it is" {
-  drawn = "␀␁␂␃␄␅␆␇␈␉\n␋␌␍␎␏␐␑␒␓␔␕␖␗␘␙␚␛␜␝␞␟"
+  drawn = "{first_symbols}␡"
   var text = ""
   for code in 0..0x20 { text.push_char(Char(u8(code))) }
+  text.add("\u{7f}")
   expect_round_trip(text, drawn)
   expect_values_round_trip(text, drawn)
   expect_folded_round_trip(text, drawn)
@@ -125,13 +129,15 @@ test "every three pieces read back as text" {
   }
 }
 
-test "any printable text reads back" (text: Text) {
-  var printable = ""
+test "any text reads back" (text: Text) {
+  symbols = first_symbols.char_list()
+  var drawn = ""
   for char in text.chars {
-    if char >= ' ' { printable.push_char(char) }
+    drawn.push_char(if char == '\u{7f}' { '␡' } else { symbols.get(Int(char)) else char })
   }
 
-  expect_round_trip(printable, printable)
+  expect_round_trip(text, drawn)
+  expect_values_round_trip(text, drawn)
 }
 
 test "a text that's written in several pieces reads back" {
