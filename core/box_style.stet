@@ -14,8 +14,9 @@ pub fn box_style(cluster: Attributes) -> Attributes {
   box["shape"] = "box3d"
 
   // An invisible cluster still shows its contents, so the box that stands for them has to show.
+  // Graphviz needs no comma after a parenthesis, so the word needn't be at the start of its part.
   styles = (cluster.get("style") else "").split(',').map(word => word.trim())
-  line_style = styles.filter(word => not word.starts_with("invis")).join(",")
+  line_style = styles.filter(word => not word.contains("invis")).join(",")
   if line_style == "" { box.swap_remove("style") } else { box["style"] = line_style }
 
   // A node has no bgcolor. If that were dropped, a light label could lose its dark background.
