@@ -10,13 +10,20 @@ const carried_over: List<Text> = [
 ]
 
 pub fn box_style(cluster: Attributes) -> Attributes {
+  // The box has its cluster's font, line width, tooltip and link.
+  claim every name: Text {
+    if is_kept(name) { result.get(name) == cluster.get(name) }
+  }
+
+  // It's a box that can be seen, whatever the cluster's style says.
+  claim result.get("shape") == "box3d"
+  claim if result.get("style") is some(words) { not words.contains("invis") }
+
   var box = cluster.filter((name, _) => carried_over.has(name))
   box["shape"] = "box3d"
 
-  // An invisible cluster still shows its contents, so the box that stands for them has to show.
-  // Graphviz needs no comma after a parenthesis, so the word needn't be at the start of its part.
   styles = (cluster.get("style") else "").split(',').map(word => word.trim())
-  line_style = styles.filter(word => not word.contains("invis")).join(",")
+  line_style = without_invisible(styles)
   if line_style == "" { box.swap_remove("style") } else { box["style"] = line_style }
 
   // A node has no bgcolor. If that were dropped, a light label could lose its dark background.
@@ -26,10 +33,50 @@ pub fn box_style(cluster: Attributes) -> Attributes {
   } else if cluster.get("bgcolor") is some(background) {
     box["fillcolor"] = background
     if not is_filled {
+      proof comma_spells_nothing(line_style, "filled")
       box["style"] = if line_style == "" { "filled" } else { "{line_style},filled" }
     }
   }
 
   if cluster.get("pencolor") is some(outline) { box["color"] = outline }
   box
+}
+
+// An invisible cluster still shows its contents, so the box that stands for them has to show.
+// Graphviz needs no comma after a parenthesis, so the word needn't be at the start of its part.
+fn without_invisible(styles: [Str]) -> Text {
+  claim not result.contains("invis")
+
+  visible = styles.filter(word => not word.contains("invis"))
+  proof commas_spell_nothing(visible)
+  visible.join(",")
+}
+
+// The rest is only for the claims.
+
+spec fn is_kept(name: Str) -> Bool {
+  name is "fontname" | "fontsize" | "fontcolor" | "penwidth" | "tooltip" | "URL" | "href" | "target"
+}
+
+proof fn comma_spells_nothing(before: [u8], after: [u8]) {
+  require not before.contains("invis"), not after.contains("invis")
+  claim not (before + "," + after).contains("invis")
+
+  spec whole = before + "," + after
+  prove every at in 0..whole.size + 1 { not appears_at(whole, "invis", at) } by {
+    prove not appears_at(before, "invis", at)
+    prove not appears_at(after, "invis", at - before.size - 1)
+    prove whole[before.size] == ','
+  }
+}
+
+proof fn commas_spell_nothing(words: [[u8]]) {
+  require every word in words { not word.contains("invis") }
+  claim not words.join(",").contains("invis")
+  decreases words.size
+
+  if words.size > 1 {
+    commas_spell_nothing(words[..words.size - 1])
+    comma_spells_nothing(words[..words.size - 1].join(","), words[words.size - 1])
+  }
 }
