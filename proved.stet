@@ -1,5 +1,6 @@
 // Laws that compare several calls. This file is only here for its proofs.
 import ./core/graph { box_id, cluster_id, node_id }
+import ./core/label { Point }
 import ./dotgraph { Diagram }
 
 // Different nodes never share an identifier, whatever their labels are.
@@ -13,4 +14,10 @@ pub proof fn positions_have_their_own_ids(a: Size, b: Size) {
   claim a == b
     or (node_id(a) != node_id(b) and box_id(a) != box_id(b) and cluster_id(a) != cluster_id(b))
   claim node_id(a) != box_id(b) and node_id(a) != cluster_id(b) and box_id(a) != cluster_id(b)
+}
+
+// Different fields of a record never have the same port.
+pub proof fn fields_have_their_own_ports(a: Point, b: Point) {
+  require a != b
+  claim a.id() != b.id()
 }

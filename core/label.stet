@@ -24,6 +24,16 @@ pub fn of_text(text: Str, style: Attributes) -> Label {
 
 // Returns the attachment points in some rows, by name.
 pub fn points_in(rows: [List<Field>]) -> Map<Text, Point> fails Problem {
+  // Each name leads to the field that has it, and no field's name is left out.
+  claim if succeeds {
+    (every name, point in result { name_at(rows, point.row, point.column) == name })
+      and every row, fields in rows {
+        every column, field in fields {
+          if field.point is some(name) { result.get(name) == Point { row, column } }
+        }
+      }
+  }
+
   var points = Map<Text, Point>()
   for row, fields in rows {
     for column, field in fields {
@@ -57,4 +67,9 @@ fn escaped_row(row: Size, fields: [Field]) -> Text {
   })
 
   if cells.size > 1 { "\{{cells.join("|")}}" } else { cells.join("|") }
+}
+
+// The name of the attachment point of a field, if there's such a field and it has one.
+pub spec fn name_at(rows: [List<Field>], row: Int, column: Int) -> Text? {
+  (try (try rows.get(row)).get(column)).point
 }

@@ -1,4 +1,5 @@
 import dotgraph { Diagram, Field, Style }
+import ./reader { Part, read_dot, read_record }
 
 fn pair() -> List<List<Field>> {
   [
@@ -21,6 +22,38 @@ test "edges attach to fields, whatever their points are named" {
     `  n0:p1_1 -> n1:p0_0;`,
     `}`,
   ]
+}
+
+// Returns the text of each field that has a port, by that port.
+fn texts_by_port(parts: [Part]) -> List<(Text, Text)> {
+  parts.flat_map(part => match part {
+    :cell(port, text) => if port == "" { [] } else { [(port, text)] }
+    :group(inner) => texts_by_port(inner)
+  })
+}
+
+// With more than eleven of both, (1, 11) and (11, 1) could also be confused.
+test "each edge of a wide or tall record leaves and arrives at the fields that it named" {
+  (height, width) = each((13, 13), (1, 300), (300, 1))
+  rows = List.filled_by(height, row => {
+    List.filled_by(width, column => {
+      name = "{row},{column}"
+      Field { text: name, point: if (row + column) % 7 == 6 { none } else { name } }
+    })
+  })
+
+  names = rows.flat_map(fields => fields.filter_map(field => field.point))
+  var diagram = Diagram<Int>.new(style: Style([("rankdir", each("TB", "LR"))]))
+  diagram.add_record(1, rows)
+  for at, name in names {
+    diagram.add_edge(1, 1, from_point: name, to_point: names.reversed()[at])
+  }
+
+  drawing = read_dot(diagram.to_dot())
+  texts = Map.of_pairs(texts_by_port(read_record(drawing.nodes["n0"].settings["label"])))
+  expect texts.values() == names
+  expect drawing.arrows.map(arrow => texts[arrow.from_port]) == names
+  expect drawing.arrows.map(arrow => texts[arrow.to_port]) == names.reversed()
 }
 
 test "rows are still stacked in a graph that runs sideways" {
