@@ -30,9 +30,8 @@ pub type Diagram<Node: Key + Copy + Owned> {
 
 // Starts an empty diagram. The style holds attributes of the whole graph, such as rankdir.
 pub fn Diagram.new(title: Str = "", style: Style = Style.plain()) -> Diagram<Node> {
-  whole = graph.Cluster { label: title, style: style.attributes, parent: graph.root }
   Diagram {
-    graph: graph.Graph { clusters: [whole], nodes: [], edges: [] },
+    graph: graph.Graph.new(title, style.attributes),
     node_positions: Map(),
     cluster_positions: Map(),
     points: Map(),
@@ -51,7 +50,7 @@ pub fn Diagram.add_cluster(
   if @cluster_positions.has(name) { fail :duplicate_cluster(name) }
   parent = @container(inside)
   @cluster_positions[name] = @graph.clusters.size
-  @graph.clusters.push(graph.Cluster { label: label else name, style: style.attributes, parent })
+  @graph.add_cluster(graph.Cluster { label: label else name, style: style.attributes, parent })
 }
 
 // Adds a node that shows a text, which may have several lines.
@@ -95,7 +94,7 @@ pub fn Diagram.add_edge(
 ) fails Problem {
   source = @end(@node_positions.get(from) else fail :unknown_source, from_point)
   target = @end(@node_positions.get(to) else fail :unknown_target, to_point)
-  @graph.edges.push(graph.Edge { from: source, to: target, label, style: style.attributes })
+  @graph.add_edge(graph.Edge { from: source, to: target, label, style: style.attributes })
 }
 
 pub fn Diagram.has_node(self, node: Node) -> Bool { @node_positions.has(node) }
@@ -136,7 +135,7 @@ fn Diagram.place(
   cluster = @container(inside)
   position = @graph.nodes.size
   @node_positions.put(node, position)
-  @graph.nodes.push(graph.Node { label, style: attributes, cluster })
+  @graph.add_node(graph.Node { label, style: attributes, cluster })
   position
 }
 

@@ -19,7 +19,6 @@ pub data Folding {
 type Route = untouched(position: Size, from: End, to: End) | rerouted(Anchor, Anchor) | inside(Size)
 
 pub fn fold(graph: Graph, chosen: Set<Size>) -> Folding {
-  require graph.is_valid()
   claim are_boxes(graph.clusters, chosen, result.boxes)
 
   // Each box counts just the edges that have both ends in it.
@@ -76,7 +75,7 @@ pub fn fold(graph: Graph, chosen: Set<Size>) -> Folding {
 
 // Returns the positions of the edges that take each route.
 fn group_edges(graph: Graph, boxes: [Size?]) -> Map<Route, List<Size>> {
-  proved require graph.is_valid(), boxes.size == graph.clusters.size
+  proved require boxes.size == graph.clusters.size
   claim result.entry_list().sum(group => group.value.size) == graph.edges.size
   claim every route, originals in result {
     originals.size > 0
@@ -110,7 +109,7 @@ fn group_edges(graph: Graph, boxes: [Size?]) -> Map<Route, List<Size>> {
 
 // A cluster's contents are hidden by the outermost chosen cluster among itself and those around it.
 fn find_boxes(clusters: [Cluster], chosen: Set<Size>) -> List<Size?> {
-  require every at in 1..clusters.size { clusters[at].parent < at }
+  proved require every at in 1..clusters.size { clusters[at].parent < at }
   claim are_boxes(clusters, chosen, result)
 
   var boxes = List<Size?>()

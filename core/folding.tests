@@ -3,12 +3,20 @@ import ./graph { Edge, Node }
 // Cluster 2 is inside cluster 1, and cluster 3 is beside them. Each node is in the cluster that has
 // its own number, so node 0 is at the top level.
 fn sample(edges: [(Size, Size)]) -> Graph {
-  parents: List<Size> = [0, 0, 1, 0]
-  Graph {
-    clusters: parents.map(parent => Cluster { label: "", style: Map(), parent }),
-    nodes: List.filled_by(4, cluster => Node { label: :text(""), style: Map(), cluster }),
-    edges: edges.map(((from, to)) => Edge { from: at(from), to: at(to), label: "", style: Map() }),
+  var graph = Graph.new("", Map())
+  for parent in [0, 1, 0] {
+    graph.add_cluster(Cluster { label: "", style: Map(), parent })
   }
+
+  for cluster in 0..4 {
+    graph.add_node(Node { label: :text(""), style: Map(), cluster })
+  }
+
+  for (from, to) in edges {
+    graph.add_edge(Edge { from: at(from), to: at(to), label: "", style: Map() })
+  }
+
+  graph
 }
 
 fn at(node: Size) -> End { End { node, point: none } }

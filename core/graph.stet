@@ -15,14 +15,37 @@ pub data End { node: Size, point: Point? }
 
 pub data Edge { from: End, to: End, label: Text, style: Attributes }
 
-pub data Graph { clusters: List<Cluster>, nodes: List<Node>, edges: List<Edge> }
+pub type Graph {
+  pub readonly clusters: List<Cluster>,
+  pub readonly nodes: List<Node>,
+  pub readonly edges: List<Edge>,
+}
+  // The clusters form a tree, and every position refers to something.
+  claim @clusters.size > 0 and @clusters[root].parent == root
+  claim every at in 1..@clusters.size { @clusters[at].parent < at }
+  claim every node in @nodes { node.cluster < @clusters.size }
+  claim every edge in @edges { edge.from.node < @nodes.size and edge.to.node < @nodes.size }
 
-// Whether the clusters form a tree, and every position refers to something.
-pub fn Graph.is_valid(self) -> Bool {
-  @clusters.size > 0
-    and (every at in 1..@clusters.size { @clusters[at].parent < at })
-    and (@nodes.all(node => node.cluster < @clusters.size))
-    and @edges.all(edge => edge.from.node < @nodes.size and edge.to.node < @nodes.size)
+pub fn Graph.new(title: Str, style: Attributes) -> Graph {
+  Graph { clusters: [Cluster { label: title, style, parent: root }], nodes: [], edges: [] }
+}
+
+pub fn Graph.add_cluster(edit self, take cluster: Cluster) {
+  require cluster.parent < @clusters.size
+
+  @clusters.push(cluster)
+}
+
+pub fn Graph.add_node(edit self, take node: Node) {
+  require node.cluster < @clusters.size
+
+  @nodes.push(node)
+}
+
+pub fn Graph.add_edge(edit self, take edge: Edge) {
+  require edge.from.node < @nodes.size and edge.to.node < @nodes.size
+
+  @edges.push(edge)
 }
 
 // Whether the graph is laid out from left to right, or from right to left.
