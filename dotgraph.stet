@@ -27,6 +27,17 @@ pub type Diagram<Node: Key + Copy + Owned> {
       other == node or others_position != position
     }
   }
+  // Each name leads to a cluster of its own, and never to the whole diagram.
+  claim every name, position in @cluster_positions {
+    graph.root < position < @graph.clusters.size
+      and every other, others_position in @cluster_positions {
+        other == name or others_position != position
+      }
+  }
+  // The name of a point leads to the field that has that name, in that node.
+  claim every key, point in @points { @graph.name_of_point(key.0, point) == key.1 }
+  // No call changes what has been added, or gives a node another identifier.
+  claim every pub method { @extends(old self) }
 
 // Starts an empty diagram. The style holds attributes of the whole graph, such as rankdir.
 pub fn Diagram.new(title: Str = "", style: Style = Style.plain()) -> Diagram<Node> {
@@ -47,6 +58,15 @@ pub fn Diagram.add_cluster(
   style: Style = Style.plain(),
   inside: Str? = none,
 ) fails Problem {
+  claim fails == ((old @cluster_positions).has(name) or (old self).cluster_at(inside) is none)
+  claim if fails { identical(self, old self) }
+  claim if succeeds {
+    @cluster_at(name) is some(position)
+      and position == old @graph.clusters.size
+      and @graph.clusters[position].parent == (old self).cluster_at(inside)
+      and identical(@graph.clusters[position].style, style.attributes)
+  }
+
   if @cluster_positions.has(name) { fail :duplicate_cluster(name) }
   parent = @container(inside)
   @cluster_positions[name] = @graph.clusters.size
@@ -61,6 +81,14 @@ pub fn Diagram.add_node(
   style: Style = Style.plain(),
   inside: Str? = none,
 ) fails Problem {
+  claim fails == ((old self).has_node(old node) or (old self).cluster_at(inside) is none)
+  claim if fails { identical(self, old self) }
+  claim if succeeds {
+    @stored(old node) is some(stored)
+      and stored.cluster == @cluster_at(inside)
+      and identical(stored.style, style.attributes)
+  }
+
   _ = @place(node, labels.of_text(label, style.attributes), style.attributes, inside)
 }
 
@@ -73,12 +101,31 @@ pub fn Diagram.add_record(
   style: Style = Style.plain(),
   inside: Str? = none,
 ) fails Problem {
+  claim if fails { identical(self, old self) }
+  claim if succeeds {
+    @stored(old node) is some(stored)
+      and stored.cluster == @cluster_at(inside)
+      and stored.label == :rows(old rows)
+  }
+
+  // An edge can attach to each of its points.
+  claim if succeeds {
+    every fields in old rows {
+      every field in fields { @has_end(old node, field.point) }
+    }
+  }
+
   var attributes = style.attributes
   shape = attributes.get_or_insert("shape", "record")
   if not labels.is_record_shape(shape) { fail :not_a_record_shape(shape) }
   points = labels.points_in(rows)
   position = @place(node, :rows(rows), attributes, inside)
-  for name, point in points { @points.put((position, name), point) }
+  for name, point in points {
+    // The prover can find this itself, but only by a long search.
+    invariant every done, _ in points { _rest.has(done) or @points.has((position, done)) }
+
+    @points.put((position, name), point)
+  }
 }
 
 // Adds an edge between two nodes that have been added. Loops and parallel edges are fine. Either
@@ -92,6 +139,20 @@ pub fn Diagram.add_edge(
   from_point: Str? = none,
   to_point: Str? = none,
 ) fails Problem {
+  // One edge is added, between the nodes and fields that were named, or else nothing changes.
+  claim if fails { identical(self, old self) }
+  claim if succeeds {
+    @graph.edges.last() is some(edge)
+      and identical(@graph.edges, old @graph.edges + [edge])
+      and @is_end_at(edge.from, from, from_point)
+      and @is_end_at(edge.to, to, to_point)
+      and edge.label == label
+      and identical(edge.style, style.attributes)
+  }
+
+  // It's only refused if one of those isn't there.
+  claim fails == not ((old self).has_end(from, from_point) and (old self).has_end(to, to_point))
+
   source = @end(@node_positions.get(from) else fail :unknown_source, from_point)
   target = @end(@node_positions.get(to) else fail :unknown_target, to_point)
   @graph.add_edge(graph.Edge { from: source, to: target, label, style: style.attributes })
@@ -142,4 +203,34 @@ fn Diagram.place(
 fn Diagram.end(self, node: Size, point: Str?) -> graph.End fails Problem {
   name = point else return graph.End { node, point: none }
   graph.End { node, point: @points.get((node, name)) else fail :unknown_point(name) }
+}
+
+// The rest is only for the claims.
+
+spec fn Diagram.extends(self, earlier: Diagram<Node>) -> Bool {
+  @graph.extends(earlier.graph)
+    and (every node, position in earlier.node_positions { @node_positions.get(node) == position })
+    and (every name, at in earlier.cluster_positions { @cluster_positions.get(name) == at })
+    and every key, _ in earlier.points { @points.has(key) }
+}
+
+spec fn Diagram.cluster_at(self, name: Str?) -> Size? {
+  if name is some(given) { @cluster_positions.get(given) } else { graph.root }
+}
+
+spec fn Diagram.stored(self, node: Node) -> graph.Node? {
+  @graph.nodes.get(try @node_positions.get(node))
+}
+
+spec fn Diagram.has_end(self, node: Node, point: Str?) -> Bool {
+  position = @node_positions.get(node) else return false
+  if point is some(name) { @points.has((position, name)) } else { true }
+}
+
+// The end is at this node. It's at the field that has this point, or at no field if none is named.
+spec fn Diagram.is_end_at(self, end: graph.End, node: Node, point: Str?) -> Bool {
+  end.node == @node_positions.get(node) and match end.point {
+    some(field) => point is some(name) and @graph.name_of_point(end.node, field) == name
+    none => point is none
+  }
 }

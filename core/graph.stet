@@ -1,5 +1,5 @@
 // A diagram as plain data, in which each node and cluster is known by its position.
-import ./label { Label, Point }
+import ./label { Label, Point, name_at }
 import ./style { Attributes }
 
 // The first cluster stands for the whole diagram. It has the title, and is its own parent.
@@ -52,6 +52,19 @@ pub fn Graph.add_edge(edit self, take edge: Edge) {
 pub fn Graph.is_sideways(self) -> Bool {
   @clusters[root].style.get("rankdir") is some(direction)
     and (direction == "LR" or direction == "RL")
+}
+
+// Whether this graph has all that an earlier one had, in the same positions.
+pub spec fn Graph.extends(self, earlier: Graph) -> Bool {
+  (every at, cluster in earlier.clusters { identical(@clusters.get(at), some(cluster)) })
+    and (every at, node in earlier.nodes { identical(@nodes.get(at), some(node)) })
+    and every at, edge in earlier.edges { identical(@edges.get(at), some(edge)) }
+}
+
+// The name of the attachment point at one field of a node, if it has such a field and point.
+pub spec fn Graph.name_of_point(self, node: Int, point: Point) -> Text? {
+  :rows(rows) = (try @nodes.get(node)).label else return none
+  name_at(rows, point.row, point.column)
 }
 
 // Identifiers are made from positions, so nothing that a user wrote is ever part of one.
