@@ -38,6 +38,12 @@ pub fn fold(graph: Graph, chosen: Set<Size>) -> Folding {
   // So if the total is right too, no edge is counted twice.
   claim result.lines.sum(line => line.originals.size) + result.inner_edges.sum() == graph.edges.size
 
+  // Rerouted edges with the same ends are combined, so only untouched ones can be drawn in
+  // parallel.
+  claim every later, line in result.lines {
+    every earlier in result.lines[..later] { not is_rerouted_between(earlier, line.from, line.to) }
+  }
+
   boxes = find_boxes(graph.clusters, chosen)
   routes = group_edges(graph, boxes)
   var inner_edges = List.filled(graph.clusters.size, 0), lines = List<Line>()
@@ -60,6 +66,16 @@ pub fn fold(graph: Graph, chosen: Set<Size>) -> Folding {
 
     invariant every at in 0..done {
       groups[at].key is :inside(_) or any line in lines { line.originals == groups[at].value }
+    }
+
+    invariant every line in lines {
+      if is_rerouted_between(line, line.from, line.to) {
+        routes.position(:rerouted(line.from, line.to)) is some(at) and at < done
+      }
+    }
+
+    invariant every later, line in lines {
+      every earlier in lines[..later] { not is_rerouted_between(earlier, line.from, line.to) }
     }
 
     originals = routes.value_at(done)
@@ -188,6 +204,10 @@ spec fn is_faithful(graph: Graph, boxes: [Size?], line: Line) -> Bool {
         and shows_end(graph, boxes, line.from, graph.edges[at].from)
         and shows_end(graph, boxes, line.to, graph.edges[at].to)
     }
+}
+
+spec fn is_rerouted_between(line: Line, from: Anchor, to: Anchor) -> Bool {
+  line.from == from and line.to == to and (from is :box(_) or to is :box(_))
 }
 
 // The route is the right one for the edge at this position.
