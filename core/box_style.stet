@@ -10,14 +10,7 @@ const carried_over: List<Text> = [
 ]
 
 pub fn box_style(cluster: Attributes) -> Attributes {
-  // The box has its cluster's font, line width, tooltip and link.
-  claim every name: Text {
-    if is_kept(name) { result.get(name) == cluster.get(name) }
-  }
-
-  // It's a box that can be seen, whatever the cluster's style says.
-  claim result.get("shape") == "box3d"
-  claim if result.get("style") is some(words) { not words.contains("invis") }
+  claim has_look_of(result, cluster)
 
   var box = cluster.filter((name, _) => carried_over.has(name))
   box["shape"] = "box3d"
@@ -53,6 +46,15 @@ fn without_invisible(styles: [Str]) -> Text {
 }
 
 // The rest is only for the claims.
+
+// It's a box that can be seen, with its cluster's font, line width, tooltip and link.
+pub spec fn has_look_of(box: Attributes, cluster: Attributes) -> Bool {
+  box.get("shape") == "box3d"
+    and not (box.get("style") else "").contains("invis")
+    and every name: Text {
+      if is_kept(name) { box.get(name) == cluster.get(name) }
+    }
+}
 
 spec fn is_kept(name: Str) -> Bool {
   name is "fontname" | "fontsize" | "fontcolor" | "penwidth" | "tooltip" | "URL" | "href" | "target"

@@ -20,6 +20,7 @@ type Route = untouched(position: Size, from: End, to: End) | rerouted(Anchor, An
 
 pub fn fold(graph: Graph, chosen: Set<Size>) -> Folding {
   claim are_boxes(graph.clusters, chosen, result.boxes)
+  claim every at in 0..graph.clusters.size { fits_in(graph.clusters, result.boxes, at) }
 
   // Each box counts just the edges that have both ends in it.
   claim result.inner_edges.size == graph.clusters.size
@@ -127,11 +128,13 @@ fn group_edges(graph: Graph, boxes: [Size?]) -> Map<Route, List<Size>> {
 fn find_boxes(clusters: [Cluster], chosen: Set<Size>) -> List<Size?> {
   proved require every at in 1..clusters.size { clusters[at].parent < at }
   claim are_boxes(clusters, chosen, result)
+  claim every at in 0..clusters.size { fits_in(clusters, result, at) }
 
   var boxes = List<Size?>()
   for position, cluster in clusters {
     invariant boxes.size == position
     invariant every done in 0..position { is_box_of(clusters, chosen, done, boxes[done]) }
+    invariant every done in 0..position { fits_in(clusters, boxes, done) }
 
     own: Size? = if chosen.has(position) { position } else { none }
     boxes.push(if position == root { none } else { boxes[cluster.parent] else own })
@@ -170,12 +173,24 @@ spec fn is_box_of(clusters: [Cluster], chosen: Set<Size>, cluster: Size, box: Si
   box == nest_of(clusters, cluster).filter(each => chosen.has(each)).first()
 }
 
-spec fn are_boxes(clusters: [Cluster], chosen: Set<Size>, boxes: [Size?]) -> Bool {
+pub spec fn are_boxes(clusters: [Cluster], chosen: Set<Size>, boxes: [Size?]) -> Bool {
   boxes.size == clusters.size and every at, box in boxes { is_box_of(clusters, chosen, at, box) }
 }
 
+// The cluster is a frame or a box inside a frame, or else it's hidden in a box that's drawn.
+pub spec fn fits_in(clusters: [Cluster], boxes: [Size?], cluster: Int) -> Bool {
+  0 <= cluster < min(clusters.size, boxes.size)
+    and if boxes[cluster] is some(box) and box != cluster {
+      root < box < cluster and boxes[box] == box
+    } else if cluster == root {
+      boxes[cluster] is none
+    } else {
+      clusters[cluster].parent < cluster and boxes[clusters[cluster].parent] is none
+    }
+}
+
 // The box that hides a node, if any does.
-spec fn box_around(graph: Graph, boxes: [Size?], node: Int) -> Size? {
+pub spec fn box_around(graph: Graph, boxes: [Size?], node: Int) -> Size? {
   try boxes.get((try graph.nodes.get(node)).cluster)
 }
 

@@ -1,6 +1,6 @@
 // What there is to draw of a graph once its chosen clusters are folded, with labels and styles.
-import ./box_style { box_style }
-import ./folding { Anchor, Folding, Line, fold }
+import ./box_style { box_style, has_look_of }
+import ./folding { Anchor, Folding, Line, box_around, fits_in, fold }
 import ./graph { Cluster, Edge, Graph, Node, box_id, node_id }
 import ./style { Attributes }
 
@@ -19,6 +19,12 @@ pub data Picture {
 }
 
 pub fn of(graph: Graph, folded: Set<Size>) -> Picture {
+  spec wanted = fold(graph, folded)
+
+  claim identical(result.clusters, graph.clusters) and result.is_open.size == graph.clusters.size
+  claim every cluster, is_open in result.is_open { is_open == (wanted.boxes[cluster] is none) }
+  claim are_shapes_of(graph, wanted, result.shapes)
+
   folding = fold(graph, folded)
   Picture {
     clusters: graph.clusters,
@@ -30,8 +36,20 @@ pub fn of(graph: Graph, folded: Set<Size>) -> Picture {
 }
 
 fn shapes(graph: Graph, folding: Folding) -> List<Shape> {
+  proved require folding.boxes.size == graph.clusters.size
+  proved require folding.inner_edges.size == graph.clusters.size
+  proved require every at in 0..graph.clusters.size { fits_in(graph.clusters, folding.boxes, at) }
+  claim are_shapes_of(graph, folding, result)
+
   var drawn = List<Shape>(), inner_nodes = List.filled(graph.clusters.size, 0)
   for position, node in graph.nodes {
+    invariant inner_nodes.size == graph.clusters.size
+    invariant every box, count in inner_nodes { count == nodes_in(graph, folding, box, position) }
+    invariant drawn.size == visible_nodes(graph, folding, position).size
+    invariant every at, done in visible_nodes(graph, folding, position) {
+      shows_node(drawn[at], graph, done)
+    }
+
     if folding.boxes[node.cluster] is some(box) {
       inner_nodes[box] += 1
     } else {
@@ -39,7 +57,14 @@ fn shapes(graph: Graph, folding: Folding) -> List<Shape> {
     }
   }
 
+  spec nodes = drawn
   for position, cluster in graph.clusters {
+    invariant drawn.size == nodes.size + drawn_boxes(folding, position).size
+    invariant every at, node in nodes { identical(drawn[at], node) }
+    invariant every at, done in drawn_boxes(folding, position) {
+      shows_box(drawn[nodes.size + at], graph, folding, done)
+    }
+
     if folding.boxes[position] != position { continue }
     node = box_node(cluster, inner_nodes[position], folding.inner_edges[position])
     drawn.push(Shape { id: box_id(position), node })
@@ -49,6 +74,8 @@ fn shapes(graph: Graph, folding: Folding) -> List<Shape> {
 }
 
 fn box_node(cluster: Cluster, nodes: Int, edges: Int) -> Node {
+  claim is_box_node(result, cluster, nodes, edges)
+
   counts = "{nodes.with_noun("node")}, {edges.with_noun("edge")}"
   Node {
     label: :text(if cluster.label.is_empty() { counts } else { "{cluster.label}\n{counts}" }),
@@ -75,4 +102,55 @@ fn arrow(edges: [Edge], line: Line) -> Arrow {
       line.originals.all(at => edges[at].style.get(name) == value)
     }),
   }
+}
+
+// The rest is only for the claims.
+
+// There's one shape for each node that no box hides, then one for each box, and there are no
+// others.
+spec fn are_shapes_of(graph: Graph, folding: Folding, shapes: [Shape]) -> Bool {
+  nodes = visible_nodes(graph, folding, graph.nodes.size)
+  boxes = drawn_boxes(folding, graph.clusters.size)
+  shapes.size == nodes.size + boxes.size
+    and (every at, node in nodes { shows_node(shapes[at], graph, node) })
+    and every at, box in boxes { shows_box(shapes[nodes.size + at], graph, folding, box) }
+}
+
+// These three only look at the positions before `end`.
+spec fn visible_nodes(graph: Graph, folding: Folding, end: Int) -> [Int] {
+  range_list(0, end).filter(node => box_around(graph, folding.boxes, node) is none)
+}
+
+spec fn drawn_boxes(folding: Folding, end: Int) -> [Int] {
+  range_list(0, end).filter(cluster => folding.boxes.get(cluster) is some(box) and box == cluster)
+}
+
+spec fn nodes_in(graph: Graph, folding: Folding, box: Int, end: Int) -> Int {
+  range_list(0, end).count(node => box_around(graph, folding.boxes, node) == box)
+}
+
+spec fn shows_node(shape: Shape, graph: Graph, node: Int) -> Bool {
+  0 <= node < graph.nodes.size
+    and shape.id == "n" + signed_decimal(node)
+    and identical(shape.node, graph.nodes[node])
+}
+
+spec fn shows_box(shape: Shape, graph: Graph, folding: Folding, box: Int) -> Bool {
+  nodes = nodes_in(graph, folding, box, graph.nodes.size)
+  0 <= box < min(graph.clusters.size, folding.inner_edges.size)
+    and shape.id == "folded_" + signed_decimal(box)
+    and is_box_node(shape.node, graph.clusters[box], nodes, folding.inner_edges[box])
+}
+
+// The box is where its cluster was, and shows its label above the two counts.
+spec fn is_box_node(box: Node, cluster: Cluster, nodes: Int, edges: Int) -> Bool {
+  heading = if cluster.label.is_empty() { "".bytes } else { cluster.label.bytes + "\n" }
+  box.cluster == cluster.parent
+    and has_look_of(box.style, cluster.style)
+    and box.label is :text(text)
+    and text == heading + counted(nodes, "node") + ", " + counted(edges, "edge")
+}
+
+spec fn counted(count: Int, noun: [u8]) -> [u8] {
+  decimal_with_commas(count) + " " + noun + if count == 1 { "" } else { "s" }
 }
