@@ -2,6 +2,7 @@
 
 pub module
 
+import ./core/folding
 import ./core/graph
 import ./core/label as labels
 import ./core/picture
@@ -168,13 +169,32 @@ pub fn Diagram.id_of(self, node: Node) -> Text? {
 }
 
 // Returns the whole diagram as DOT text.
-pub fn Diagram.to_dot(self) -> Text { writer.write(picture.of(@graph, Set())) }
+pub fn Diagram.to_dot(self) -> Text {
+  claim before writer.write(drawn) {
+    every node, _ in @node_positions { @is_drawn(node, drawn) }
+  }
+
+  writer.write(@draw(Set()))
+}
 
 // Returns the DOT text with each of the named clusters folded into a single box. If one of them is
 // inside another, only the outer box is drawn. The diagram itself isn't changed.
 pub fn Diagram.to_folded_dot(self, clusters: [Text]) -> Text fails Problem {
-  folded = Set.of(clusters.map(name => @container(name)))
-  writer.write(picture.of(@graph, folded))
+  claim fails == clusters.any(name => not @cluster_positions.has(name))
+  claim before Diagram.draw(_, folded) {
+    every name, position in @cluster_positions { folded.has(position) == clusters.has(name) }
+  }
+
+  writer.write(@draw(Set.of(clusters.map(name => @container(name)))))
+}
+
+fn Diagram.draw(self, folded: Set<Size>) -> picture.Picture {
+  // A node is drawn, with the identifier that `id_of` gives, unless it's in a folded cluster.
+  claim every node, position in @node_positions {
+    @is_drawn(node, result) == not folding.is_hidden(@graph, folded, position)
+  }
+
+  picture.of(@graph, folded)
 }
 
 fn Diagram.container(self, inside: Str?) -> Size fails Problem {
@@ -220,6 +240,12 @@ spec fn Diagram.cluster_at(self, name: Str?) -> Size? {
 
 spec fn Diagram.stored(self, node: Node) -> graph.Node? {
   @graph.nodes.get(try @node_positions.get(node))
+}
+
+spec fn Diagram.is_drawn(self, node: Node, drawn: picture.Picture) -> Bool {
+  any shape in drawn.shapes {
+    @id_of(node) == shape.id and identical(@stored(node), some(shape.node))
+  }
 }
 
 spec fn Diagram.has_end(self, node: Node, point: Str?) -> Bool {

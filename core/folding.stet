@@ -168,6 +168,12 @@ spec fn nest_of(clusters: [Cluster], cluster: Size) -> [Size] {
   nest_of(clusters, clusters[cluster].parent) + [cluster]
 }
 
+// Whether any of the clusters around a node was chosen.
+pub spec fn is_hidden(graph: Graph, chosen: Set<Size>, position: Int) -> Bool {
+  graph.nodes.get(position) is some(node)
+    and any cluster in nest_of(graph.clusters, node.cluster) { chosen.has(cluster) }
+}
+
 // The box is the outermost chosen cluster of the nest, and there's none if none was chosen.
 spec fn is_box_of(clusters: [Cluster], chosen: Set<Size>, cluster: Size, box: Size?) -> Bool {
   box == nest_of(clusters, cluster).filter(each => chosen.has(each)).first()

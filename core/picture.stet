@@ -25,6 +25,15 @@ pub fn of(graph: Graph, folded: Set<Size>) -> Picture {
   claim every cluster, is_open in result.is_open { is_open == (wanted.boxes[cluster] is none) }
   claim are_shapes_of(graph, wanted, result.shapes)
 
+  // Graphviz would merge two shapes that had the same identifier.
+  claim every later, shape in result.shapes {
+    every earlier in 0..later { result.shapes[earlier].id != shape.id }
+  }
+
+  claim every node in 0..graph.nodes.size {
+    result.has_shape(node_id(node)) == (box_around(graph, wanted.boxes, node) is none)
+  }
+
   folding = fold(graph, folded)
   Picture {
     clusters: graph.clusters,
@@ -105,6 +114,10 @@ fn arrow(edges: [Edge], line: Line) -> Arrow {
 }
 
 // The rest is only for the claims.
+
+pub spec fn Picture.has_shape(self, id: [u8]) -> Bool {
+  any shape in @shapes { shape.id == id }
+}
 
 // There's one shape for each node that no box hides, then one for each box, and there are no
 // others.
