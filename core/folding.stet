@@ -208,7 +208,7 @@ spec fn hider(graph: Graph, boxes: [Size?], position: Int) -> Size? {
 }
 
 // An end stays exactly where it was, unless its node is hidden. Then it's at that node's box.
-spec fn shows_end(graph: Graph, boxes: [Size?], anchor: Anchor, end: End) -> Bool {
+pub spec fn shows_end(graph: Graph, boxes: [Size?], anchor: Anchor, end: End) -> Bool {
   match anchor {
     :node(drawn) => drawn == end and box_around(graph, boxes, end.node) is none
     :box(box) => box_around(graph, boxes, end.node) == box

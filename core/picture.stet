@@ -1,7 +1,7 @@
 // What there is to draw of a graph once its chosen clusters are folded, with labels and styles.
 import ./box_style { box_style, has_look_of }
-import ./folding { Anchor, Folding, Line, box_around, fits_in, fold }
-import ./graph { Cluster, Edge, Graph, Node, box_id, node_id }
+import ./folding { Anchor, Folding, Line, box_around, fits_in, fold, shows_end }
+import ./graph { Cluster, Edge, End, Graph, Node, box_id, node_id }
 import ./style { Attributes }
 
 // A node to draw, which is one of the graph's or the box of a folded cluster.
@@ -31,14 +31,31 @@ pub fn of(graph: Graph, folded: Set<Size>) -> Picture {
   }
 
   claim every node in 0..graph.nodes.size {
-    result.has_shape(node_id(node)) == (box_around(graph, wanted.boxes, node) is none)
+    has_id(result.shapes, node_id(node)) == (box_around(graph, wanted.boxes, node) is none)
+  }
+
+  claim result.arrows.size == wanted.lines.size
+  claim every at, line in wanted.lines { shows_line(result.arrows[at], graph.edges, line) }
+
+  // Graphviz would make up a node for an end that wasn't drawn.
+  claim every arrow in result.arrows {
+    has_id(result.shapes, shape_id(arrow.from)) and has_id(result.shapes, shape_id(arrow.to))
   }
 
   folding = fold(graph, folded)
+  drawn = shapes(graph, folding)
+  prove every line in folding.lines {
+    has_id(drawn, shape_id(line.from)) and has_id(drawn, shape_id(line.to))
+  } by {
+    spec edge = graph.edges[line.originals[0]]
+    end_is_drawn(graph, folding, drawn, line.from, edge.from)
+    end_is_drawn(graph, folding, drawn, line.to, edge.to)
+  }
+
   Picture {
     clusters: graph.clusters,
     is_open: folding.boxes.map(box => box is none),
-    shapes: shapes(graph, folding),
+    shapes: drawn,
     arrows: folding.lines.map(line => arrow(graph.edges, line)),
     is_sideways: graph.is_sideways(),
   }
@@ -95,6 +112,9 @@ fn box_node(cluster: Cluster, nodes: Int, edges: Int) -> Node {
 
 // A combined edge shows its count, and keeps only what's true of all the edges that it stands for.
 fn arrow(edges: [Edge], line: Line) -> Arrow {
+  proved require line.originals.size > 0 and every at in line.originals { at < edges.size }
+  claim shows_line(result, edges, line)
+
   first = edges[line.originals[0]]
   if line.originals.size == 1 {
     return Arrow { from: line.from, to: line.to, label: first.label, style: first.style }
@@ -107,16 +127,28 @@ fn arrow(edges: [Edge], line: Line) -> Arrow {
     from: line.from,
     to: line.to,
     label: if has_label { "{first.label} ({count})" } else { count },
-    style: first.style.filter((name, value) => {
-      line.originals.all(at => edges[at].style.get(name) == value)
-    }),
+    style: shared_style(first.style, edges, line.originals),
   }
+}
+
+fn shared_style(style: Attributes, edges: [Edge], originals: [Size]) -> Attributes {
+  proved require every at in originals { at < edges.size }
+  claim every name: Text {
+    result.get(name) == shared_value(name, style.get(name), edges, originals)
+  }
+
+  var shared = copy style
+  for at in originals {
+    shared.retain((name, value) => edges[at].style.get(name) == value)
+  }
+
+  shared
 }
 
 // The rest is only for the claims.
 
-pub spec fn Picture.has_shape(self, id: [u8]) -> Bool {
-  any shape in @shapes { shape.id == id }
+spec fn has_id(shapes: [Shape], id: [u8]) -> Bool {
+  any shape in shapes { shape.id == id }
 }
 
 // There's one shape for each node that no box hides, then one for each box, and there are no
@@ -164,6 +196,58 @@ spec fn is_box_node(box: Node, cluster: Cluster, nodes: Int, edges: Int) -> Bool
     and text == heading + counted(nodes, "node") + ", " + counted(edges, "edge")
 }
 
+pub spec fn shape_id(anchor: Anchor) -> [u8] {
+  match anchor {
+    :node(end) => "n" + signed_decimal(end.node)
+    :box(cluster) => "folded_" + signed_decimal(cluster)
+  }
+}
+
+spec fn shows_line(arrow: Arrow, edges: [Edge], line: Line) -> Bool {
+  at = line.originals.first() else return false
+  first = edges.get(at) else return false
+  arrow.from == line.from
+    and arrow.to == line.to
+    and arrow.label == shared_label(first.label, edges, line.originals)
+    and every name: Text {
+      arrow.style.get(name) == shared_value(name, first.style.get(name), edges, line.originals)
+    }
+}
+
+// One edge keeps its label. Several show their count, after their label if they all have the same.
+spec fn shared_label(label: [u8], edges: [Edge], originals: [Size]) -> [u8] {
+  if originals.size == 1 { return label }
+  count = counted(originals.size, "edge")
+  is_shared = every at in originals { at < edges.size and edges[at].label == label }
+  if is_shared and label.size > 0 { label + " (" + count + ")" } else { count }
+}
+
+// An attribute is kept just if all the edges give it the same value.
+spec fn shared_value(name: Text, value: Text?, edges: [Edge], originals: [Size]) -> Text? {
+  is_shared = every at in originals { at < edges.size and edges[at].style.get(name) == value }
+  if is_shared { value } else { none }
+}
+
 spec fn counted(count: Int, noun: [u8]) -> [u8] {
   decimal_with_commas(count) + " " + noun + if count == 1 { "" } else { "s" }
+}
+
+proof fn end_is_drawn(graph: Graph, folding: Folding, shapes: [Shape], anchor: Anchor, end: End) {
+  require are_shapes_of(graph, folding, shapes)
+  require every at in 0..graph.clusters.size { fits_in(graph.clusters, folding.boxes, at) }
+  require end.node < graph.nodes.size, shows_end(graph, folding.boxes, anchor, end)
+  claim has_id(shapes, shape_id(anchor))
+
+  spec nodes = visible_nodes(graph, folding, graph.nodes.size)
+  spec boxes = drawn_boxes(folding, graph.clusters.size)
+  if anchor is :box(box) {
+    prove fits_in(graph.clusters, folding.boxes, graph.nodes[end.node].cluster)
+    prove range_list(0, graph.clusters.size)[box] == box
+    prove boxes.has(box)
+    if boxes.find(box) is some(at) { prove shapes[nodes.size + at].id == shape_id(anchor) }
+  } else {
+    prove range_list(0, graph.nodes.size)[end.node] == end.node
+    prove nodes.has(end.node)
+    if nodes.find(end.node) is some(at) { prove shapes[at].id == shape_id(anchor) }
+  }
 }
