@@ -2,6 +2,8 @@
 
 pub module
 
+must terminate
+
 import ./core/folding
 import ./core/graph
 import ./core/label as labels

@@ -3,7 +3,7 @@
 // The order of the statements matters. A node belongs where it's first mentioned, so the edges come
 // after all the nodes. A subgraph inherits the attributes that its parent has set so far, so each
 // cluster sets its own last.
-import ./defaults { Member, factor }
+import ./defaults { Factored, Member, factor }
 import ./escaping { escape_label, escape_value, quote }
 import ./folding { Anchor }
 import ./graph { Cluster, End, box_id, cluster_id, node_id, root }
@@ -13,38 +13,32 @@ import ./style { Attributes }
 // Deeper clusters aren't indented further, or the text would grow with the square of their depth.
 const deepest_indent = 16
 
-// The positions of what's directly inside a cluster.
+// The positions of what's directly inside a cluster. The inner clusters are listed last first.
 type Contents { shapes: List<Size> = [], clusters: List<Size> = [] }
 
-// Clusters are walked with a stack of these and not by recursion, so they may nest to any depth.
-type Visit = open(Size) | close(Size)
-
-type Output { text: Text = "", depth: Int = 0 }
+type Output { text: Text = "", depth: Size = 0 }
 
 pub fn write(picture: Picture) -> Text {
-  contents = contents_of_clusters(picture)
+  var contents = contents_of_clusters(picture)
   styles = factor(
     picture.clusters.map(cluster => cluster.parent),
     picture.shapes.map(shape => Member { cluster: shape.node.cluster, style: shape.node.style }),
   )
 
-  var output = Output {}, visits: List<Visit> = [:open(root)]
-  while visits.pop() is some(visit) {
-    match visit {
-      :open(cluster) => {
-        output.open(if cluster == root { "digraph" } else { "subgraph {cluster_id(cluster)}" })
-        output.defaults("node", styles.declared[cluster])
-        for at in contents[cluster].shapes {
-          output.node(picture.shapes[at], styles.own[at], picture.is_sideways)
-        }
+  // The open clusters are kept in a list and not in a recursion, so they may nest to any depth.
+  var output = Output {}, path: List<Size> = [root]
+  output.open(picture, styles, root, contents[root].shapes)
+  while path.last() is some(cluster) {
+    // A cluster that's waiting has to be opened and closed, and one on the path just closed.
+    decreases 2 * contents.sum(inside => inside.clusters.size) + path.size
 
-        visits.push(:close(cluster))
-        for _, inner in reverse contents[cluster].clusters { visits.push(:open(inner)) }
-      }
-      :close(cluster) => {
-        if cluster == root { output.edges(picture.arrows) }
-        output.close(picture.clusters[cluster])
-      }
+    if contents[cluster].clusters.pop() is some(inner) {
+      output.open(picture, styles, inner, contents[inner].shapes)
+      path.push(inner)
+    } else {
+      if cluster == root { output.edges(picture.arrows) }
+      output.close(picture.clusters[cluster])
+      _ = path.pop()
     }
   }
 
@@ -54,16 +48,21 @@ pub fn write(picture: Picture) -> Text {
 fn contents_of_clusters(picture: Picture) -> List<Contents> {
   var contents = List.filled(picture.clusters.size, Contents {})
   for at, shape in picture.shapes { contents[shape.node.cluster].shapes.push(at) }
-  for at, cluster in picture.clusters {
+  for at, cluster in reverse picture.clusters {
     if at != root and picture.is_open[at] { contents[cluster.parent].clusters.push(at) }
   }
 
   contents
 }
 
-fn Output.open(edit self, heading: Str) {
-  @line("{heading} \{")
+// Begins a cluster, and writes its defaults and the shapes that are directly inside it.
+fn Output.open(edit self, picture: Picture, styles: Factored, cluster: Size, shapes: [Size]) {
+  @line(if cluster == root { "digraph \{" } else { "subgraph {cluster_id(cluster)} \{" })
   @depth += 1
+  @defaults("node", styles.declared[cluster])
+  for at in shapes {
+    @node(picture.shapes[at], styles.own[at], picture.is_sideways)
+  }
 }
 
 fn Output.close(edit self, cluster: Cluster) {
