@@ -13,6 +13,9 @@ pub data Factored { declared: List<Attributes>, own: List<Attributes> }
 
 // For each attribute that every voter has set, how many of them gave it each value.
 type Poll { has_voters: Bool = false, counts: Map<Text, Map<Text, Int>> = Map() }
+  claim every _, values in @counts {
+    every _, count in values { count >= 0 }
+  }
 
 // `parents` has the parent of each cluster, as in a Graph.
 pub fn factor(parents: [Size], members: [Member]) -> Factored {
@@ -164,7 +167,11 @@ fn Poll.choose_defaults(self, inherited: Attributes) -> Attributes {
   defaults
 }
 
-fn Poll.votes_for(self, name: Str, value: Str) -> Int { @counts[name].get(value) else 0 }
+fn Poll.votes_for(self, name: Str, value: Str) -> Int {
+  proved require @counts.has(name)
+
+  @counts[name].get(value) else 0
+}
 
 // The rest is only for the proofs.
 

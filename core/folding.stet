@@ -144,6 +144,7 @@ fn find_boxes(clusters: [Cluster], chosen: Set<Size>) -> List<Size?> {
 }
 
 fn route_of(graph: Graph, boxes: [Size?], position: Size) -> Route {
+  proved require boxes.size == graph.clusters.size, position < graph.edges.size
   claim takes(graph, boxes, position, result)
 
   edge = graph.edges[position]
@@ -155,6 +156,8 @@ fn route_of(graph: Graph, boxes: [Size?], position: Size) -> Route {
 }
 
 fn anchor_of(graph: Graph, boxes: [Size?], end: End) -> Anchor {
+  proved require boxes.size == graph.clusters.size, end.node < graph.nodes.size
+
   if boxes[graph.nodes[end.node].cluster] is some(box) { :box(box) } else { :node(end) }
 }
 

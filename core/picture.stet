@@ -1,7 +1,7 @@
 // What there is to draw of a graph once its chosen clusters are folded, with labels and styles.
 import ./box_style { box_style, has_look_of }
 import ./folding { Anchor, Folding, Line, box_around, fits_in, fold, shows_end }
-import ./graph { Cluster, Edge, End, Graph, Node, box_id, node_id }
+import ./graph { Cluster, Edge, End, Graph, Node, box_id, node_id, root }
 import ./style { Attributes }
 
 // A node to draw, which is one of the graph's or the box of a folded cluster.
@@ -10,13 +10,19 @@ pub data Shape { id: Text, node: Node }
 // An edge to draw.
 pub data Arrow { from: Anchor, to: Anchor, label: Text, style: Attributes }
 
-pub data Picture {
-  clusters: List<Cluster>,  // All of the graph's, so that folding doesn't change an identifier.
-  is_open: List<Bool>,      // For each cluster, whether it's drawn as a frame around its contents.
-  shapes: List<Shape>,
-  arrows: List<Arrow>,
-  is_sideways: Bool,
+pub type Picture {
+  // All of the graph's, so that folding doesn't change an identifier.
+  pub readonly clusters: List<Cluster>,
+  // For each cluster, whether it's drawn as a frame around its contents.
+  pub readonly is_open: List<Bool>,
+  pub readonly shapes: List<Shape>,
+  pub readonly arrows: List<Arrow>,
+  pub readonly is_sideways: Bool,
 }
+  claim @clusters.size > 0 and @clusters[root].parent == root and @is_open.size == @clusters.size
+  claim every at in 1..@clusters.size { @clusters[at].parent < at }
+  // Each shape is inside a frame that's drawn, or at the top level.
+  claim every shape in @shapes { @is_open.get(shape.node.cluster) == true }
 
 pub fn of(graph: Graph, folded: Set<Size>) -> Picture {
   spec wanted = fold(graph, folded)

@@ -16,7 +16,7 @@ const deepest_indent = 16
 // The positions of what's directly inside a cluster. The inner clusters are listed last first.
 type Contents { shapes: List<Size> = [], clusters: List<Size> = [] }
 
-type Output { text: Text = "", depth: Size = 0 }
+type Output { text: Text = "", depth: Int = 0 }
 
 pub fn write(picture: Picture) -> Text {
   var contents = contents_of_clusters(picture)
@@ -28,10 +28,15 @@ pub fn write(picture: Picture) -> Text {
   // The open clusters are kept in a list and not in a recursion, so they may nest to any depth.
   var output = Output {}, path: List<Size> = [root]
   output.open(picture, styles, root, contents[root].shapes)
-  while path.last() is some(cluster) {
-    // A cluster that's waiting has to be opened and closed, and one on the path just closed.
-    decreases 2 * contents.sum(inside => inside.clusters.size) + path.size
 
+  // Each step opens or closes a cluster.
+  steps = 2 * picture.clusters.size
+  for step in 0..steps {
+    invariant path.is_empty() or 2 * waiting(contents) + path.size <= steps - step
+    invariant output.depth == path.size and every open in path { open < contents.size }
+    invariant are_in_range(picture, contents)
+
+    cluster = path.last() else break
     if contents[cluster].clusters.pop() is some(inner) {
       output.open(picture, styles, inner, contents[inner].shapes)
       path.push(inner)
@@ -42,10 +47,12 @@ pub fn write(picture: Picture) -> Text {
     }
   }
 
-  output.text
+  output.finish()
 }
 
 fn contents_of_clusters(picture: Picture) -> List<Contents> {
+  claim are_in_range(picture, result) and waiting(result) < picture.clusters.size
+
   var contents = List.filled(picture.clusters.size, Contents {})
   for at, shape in picture.shapes { contents[shape.node.cluster].shapes.push(at) }
   for at, cluster in reverse picture.clusters {
@@ -57,6 +64,11 @@ fn contents_of_clusters(picture: Picture) -> List<Contents> {
 
 // Begins a cluster, and writes its defaults and the shapes that are directly inside it.
 fn Output.open(edit self, picture: Picture, styles: Factored, cluster: Size, shapes: [Size]) {
+  proved require cluster < styles.declared.size and styles.own.size == picture.shapes.size
+  proved require every at in shapes { at < picture.shapes.size }
+  proved require @depth < Int.max_value()
+  claim @depth == old @depth + 1
+
   @line(if cluster == root { "digraph \{" } else { "subgraph {cluster_id(cluster)} \{" })
   @depth += 1
   @defaults("node", styles.declared[cluster])
@@ -66,10 +78,20 @@ fn Output.open(edit self, picture: Picture, styles: Factored, cluster: Size, sha
 }
 
 fn Output.close(edit self, cluster: Cluster) {
+  proved require @depth > 0
+  claim @depth == old @depth - 1
+
   own = labeled(cluster.label, cluster.style)
   if not own.is_empty() { @statement("graph", own) }
   @depth -= 1
   @line("}")
+}
+
+fn Output.finish(take self) -> Text {
+  // Every cluster that was opened has been closed.
+  proved require @depth == 0
+
+  @text
 }
 
 fn Output.defaults(edit self, kind: Str, defaults: Attributes) {
@@ -122,3 +144,15 @@ fn settings(style: Attributes) -> List<Text> {
 
 // Whether an attribute, such as xlabel or edgetooltip, holds text that's shown like a label.
 fn is_drawn_text(name: Str) -> Bool { name.ends_with("label") or name.ends_with("tooltip") }
+
+// The rest is only for the proofs.
+
+spec fn are_in_range(picture: Picture, contents: [Contents]) -> Bool {
+  contents.size == picture.clusters.size and every inside in contents {
+    (every at in inside.shapes { at < picture.shapes.size })
+      and every at in inside.clusters { at < picture.clusters.size }
+  }
+}
+
+// The number of clusters that have yet to be opened.
+spec fn waiting(contents: [Contents]) -> Int { contents.sum(inside => inside.clusters.size) }
