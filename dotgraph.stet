@@ -20,24 +20,13 @@ pub type Style = style.Style
 // A directed graph whose nodes are values of your own type. Equal values are the same node.
 pub type Diagram<Node: Key + Copy + Owned> {
   graph: graph.Graph,
-  node_positions: Map<Node, Size>,
-  cluster_positions: Map<Text, Size>,
+  // These are in the graph's order, so a key's position is that of its node or cluster.
+  nodes: Set<Node>,
+  cluster_names: Set<Text>,  // This starts after the root, which has no name.
   // By the position of the node, and the name of the point.
   points: Map<(Size, Text), labels.Point>,
-}
-  // No two nodes have the same position, and so none have the same identifier.
-  claim every node, position in @node_positions {
-    position < @graph.nodes.size and every other, others_position in @node_positions {
-      other == node or others_position != position
-    }
-  }
-  // Each name leads to a cluster of its own, and never to the whole diagram.
-  claim every name, position in @cluster_positions {
-    graph.root < position < @graph.clusters.size
-      and every other, others_position in @cluster_positions {
-        other == name or others_position != position
-      }
-  }
+} where nodes.size <= graph.nodes.size and cluster_names.size < graph.clusters.size
+  claim @nodes.size == @graph.nodes.size and @cluster_names.size + 1 == @graph.clusters.size
   // The name of a point leads to the field that has that name, in that node.
   claim every key, point in @points { @graph.name_of_point(key.0, point) == key.1 }
   // No call changes what has been added, or gives a node another identifier.
@@ -47,8 +36,8 @@ pub type Diagram<Node: Key + Copy + Owned> {
 pub fn Diagram.new(title: Str = "", style: Style = Style.plain()) -> Diagram<Node> {
   Diagram {
     graph: graph.Graph.new(title, style.attributes),
-    node_positions: Map(),
-    cluster_positions: Map(),
+    nodes: Set(),
+    cluster_names: Set(),
     points: Map(),
   }
 }
@@ -62,7 +51,7 @@ pub fn Diagram.add_cluster(
   style: Style = Style.plain(),
   inside: Str? = none,
 ) fails Problem {
-  claim fails == ((old @cluster_positions).has(name) or (old self).cluster_at(inside) is none)
+  claim fails == ((old @cluster_names).has(name) or (old self).cluster_at(inside) is none)
   claim if fails { identical(self, old self) }
   claim if succeeds {
     @cluster_at(name) is some(position)
@@ -71,9 +60,9 @@ pub fn Diagram.add_cluster(
       and identical(@graph.clusters[position].style, style.attributes)
   }
 
-  if @cluster_positions.has(name) { fail :duplicate_cluster(name) }
+  if @cluster_names.has(name) { fail :duplicate_cluster(name) }
   parent = @container(inside)
-  @cluster_positions[name] = @graph.clusters.size
+  @cluster_names.add(name)
   @graph.add_cluster(graph.Cluster { label: label else name, style: style.attributes, parent })
 }
 
@@ -157,24 +146,24 @@ pub fn Diagram.add_edge(
   // It's only refused if one of those isn't there.
   claim fails == not ((old self).has_end(from, from_point) and (old self).has_end(to, to_point))
 
-  source = @end(@node_positions.get(from) else fail :unknown_source, from_point)
-  target = @end(@node_positions.get(to) else fail :unknown_target, to_point)
+  source = @end(@nodes.position(from) else fail :unknown_source, from_point)
+  target = @end(@nodes.position(to) else fail :unknown_target, to_point)
   @graph.add_edge(graph.Edge { from: source, to: target, label, style: style.attributes })
 }
 
-pub fn Diagram.has_node(self, node: Node) -> Bool { @node_positions.has(node) }
+pub fn Diagram.has_node(self, node: Node) -> Bool { @nodes.has(node) }
 
 // Returns the identifier that a node has in the DOT text, or none if it hasn't been added.
 pub fn Diagram.id_of(self, node: Node) -> Text? {
   claim (result is not none) == @has_node(node)
 
-  graph.node_id(try @node_positions.get(node))
+  graph.node_id(try @nodes.position(node))
 }
 
 // Returns the whole diagram as DOT text.
 pub fn Diagram.to_dot(self) -> Text {
   claim before writer.write(drawn) {
-    every node, _ in @node_positions { @is_drawn(node, drawn) }
+    every node in @nodes { @is_drawn(node, drawn) }
   }
 
   writer.write(@draw(Set()))
@@ -183,9 +172,9 @@ pub fn Diagram.to_dot(self) -> Text {
 // Returns the DOT text with each of the named clusters folded into a single box. If one of them is
 // inside another, only the outer box is drawn. The diagram itself isn't changed.
 pub fn Diagram.to_folded_dot(self, clusters: [Text]) -> Text fails Problem {
-  claim fails == clusters.any(name => not @cluster_positions.has(name))
+  claim fails == clusters.any(name => not @cluster_names.has(name))
   claim before Diagram.draw(_, folded) {
-    every name, position in @cluster_positions { folded.has(position) == clusters.has(name) }
+    every at, name in @cluster_names.keys() { folded.has(at + 1) == clusters.has(name) }
   }
 
   writer.write(@draw(Set.of(clusters.map(name => @container(name)))))
@@ -193,7 +182,7 @@ pub fn Diagram.to_folded_dot(self, clusters: [Text]) -> Text fails Problem {
 
 fn Diagram.draw(self, folded: Set<Size>) -> picture.Picture {
   // A node is drawn, with the identifier that `id_of` gives, unless it's in a folded cluster.
-  claim every node, position in @node_positions {
+  claim every position, node in @nodes.keys() {
     @is_drawn(node, result) == not folding.is_hidden(@graph, folded, position)
   }
 
@@ -201,8 +190,10 @@ fn Diagram.draw(self, folded: Set<Size>) -> picture.Picture {
 }
 
 fn Diagram.container(self, inside: Str?) -> Size fails Problem {
+  claim if succeeds { result < @graph.clusters.size }
+
   name = inside else return graph.root
-  @cluster_positions.get(name) else fail :unknown_cluster(name)
+  1 + (@cluster_names.position(name) else fail :unknown_cluster(name))
 }
 
 // Adds a node, and returns its position.
@@ -215,15 +206,17 @@ fn Diagram.place(
 ) -> Size fails Problem {
   claim if succeeds { @has_node(old node) }
 
-  if @node_positions.has(node) { fail :duplicate_node }
+  if @nodes.has(node) { fail :duplicate_node }
   cluster = @container(inside)
   position = @graph.nodes.size
-  @node_positions.put(node, position)
+  @nodes.add(node)
   @graph.add_node(graph.Node { label, style: attributes, cluster })
   position
 }
 
 fn Diagram.end(self, node: Size, point: Str?) -> graph.End fails Problem {
+  claim if succeeds { result.node == node }
+
   name = point else return graph.End { node, point: none }
   graph.End { node, point: @points.get((node, name)) else fail :unknown_point(name) }
 }
@@ -232,17 +225,18 @@ fn Diagram.end(self, node: Size, point: Str?) -> graph.End fails Problem {
 
 spec fn Diagram.extends(self, earlier: Diagram<Node>) -> Bool {
   @graph.extends(earlier.graph)
-    and (every node, position in earlier.node_positions { @node_positions.get(node) == position })
-    and (every name, at in earlier.cluster_positions { @cluster_positions.get(name) == at })
+    and (every node in earlier.nodes { @nodes.position(node) == earlier.nodes.position(node) })
+    and (every name in earlier.cluster_names { @cluster_at(name) == earlier.cluster_at(name) })
     and every key, _ in earlier.points { @points.has(key) }
 }
 
-spec fn Diagram.cluster_at(self, name: Str?) -> Size? {
-  if name is some(given) { @cluster_positions.get(given) } else { graph.root }
+spec fn Diagram.cluster_at(self, name: Str?) -> Int? {
+  given = name else return graph.root
+  1 + try @cluster_names.position(given)
 }
 
 spec fn Diagram.stored(self, node: Node) -> graph.Node? {
-  @graph.nodes.get(try @node_positions.get(node))
+  @graph.nodes.get(try @nodes.position(node))
 }
 
 spec fn Diagram.is_drawn(self, node: Node, drawn: picture.Picture) -> Bool {
@@ -252,13 +246,13 @@ spec fn Diagram.is_drawn(self, node: Node, drawn: picture.Picture) -> Bool {
 }
 
 spec fn Diagram.has_end(self, node: Node, point: Str?) -> Bool {
-  position = @node_positions.get(node) else return false
+  position = @nodes.position(node) else return false
   if point is some(name) { @points.has((position, name)) } else { true }
 }
 
 // The end is at this node. It's at the field that has this point, or at no field if none is named.
 spec fn Diagram.is_end_at(self, end: graph.End, node: Node, point: Str?) -> Bool {
-  end.node == @node_positions.get(node) and match end.point {
+  end.node == @nodes.position(node) and match end.point {
     some(field) => point is some(name) and @graph.name_of_point(end.node, field) == name
     none => point is none
   }

@@ -27,17 +27,21 @@ pub type Graph {
   claim every edge in @edges { edge.from.node < @nodes.size and edge.to.node < @nodes.size }
 
 pub fn Graph.new(title: Str, style: Attributes) -> Graph {
+  claim result.clusters.size == 1
+
   Graph { clusters: [Cluster { label: title, style, parent: root }], nodes: [], edges: [] }
 }
 
 pub fn Graph.add_cluster(edit self, take cluster: Cluster) {
   require cluster.parent < @clusters.size
+  claim @clusters.size == old @clusters.size + 1
 
   @clusters.push(cluster)
 }
 
 pub fn Graph.add_node(edit self, take node: Node) {
   require node.cluster < @clusters.size
+  claim @nodes.size == old @nodes.size + 1
 
   @nodes.push(node)
 }
