@@ -16,7 +16,8 @@ const deepest_indent = 16
 // The positions of what's directly inside a cluster. The inner clusters are listed last first.
 type Contents { shapes: List<Size> = [], clusters: List<Size> = [] }
 
-type Output { text: Text = "", depth: Int = 0 }
+// The open clusters are kept in a list and not in a recursion, so they may nest to any depth.
+type Output { text: Text = "", path: List<Size> = [] }
 
 pub fn write(picture: Picture) -> Text {
   var contents = contents_of_clusters(picture)
@@ -25,25 +26,22 @@ pub fn write(picture: Picture) -> Text {
     picture.shapes.map(shape => Member { cluster: shape.node.cluster, style: shape.node.style }),
   )
 
-  // The open clusters are kept in a list and not in a recursion, so they may nest to any depth.
-  var output = Output {}, path: List<Size> = [root]
+  var output = Output {}
   output.open(picture, styles, root, contents[root].shapes)
 
   // Each step opens or closes a cluster.
   steps = 2 * picture.clusters.size
   for step in 0..steps {
-    invariant path.is_empty() or 2 * waiting(contents) + path.size <= steps - step
-    invariant output.depth == path.size and every open in path { open < contents.size }
+    invariant output.path.is_empty() or 2 * waiting(contents) + output.path.size <= steps - step
+    invariant every open in output.path { open < contents.size }
     invariant are_in_range(picture, contents)
 
-    cluster = path.last() else break
+    cluster = output.path.last() else break
     if contents[cluster].clusters.pop() is some(inner) {
       output.open(picture, styles, inner, contents[inner].shapes)
-      path.push(inner)
     } else {
       if cluster == root { output.edges(picture.arrows) }
       output.close(picture.clusters[cluster])
-      _ = path.pop()
     }
   }
 
@@ -66,11 +64,10 @@ fn contents_of_clusters(picture: Picture) -> List<Contents> {
 fn Output.open(edit self, picture: Picture, styles: Factored, cluster: Size, shapes: [Size]) {
   proved require cluster < styles.declared.size and styles.own.size == picture.shapes.size
   proved require every at in shapes { at < picture.shapes.size }
-  proved require @depth < Int.max_value()
-  claim @depth == old @depth + 1
+  claim @path == old @path + [cluster]
 
   @line(if cluster == root { "digraph \{" } else { "subgraph {cluster_id(cluster)} \{" })
-  @depth += 1
+  @path.push(cluster)
   @defaults("node", styles.declared[cluster])
   for at in shapes {
     @node(picture.shapes[at], styles.own[at], picture.is_sideways)
@@ -78,18 +75,15 @@ fn Output.open(edit self, picture: Picture, styles: Factored, cluster: Size, sha
 }
 
 fn Output.close(edit self, cluster: Cluster) {
-  proved require @depth > 0
-  claim @depth == old @depth - 1
-
   own = labeled(cluster.label, cluster.style)
   if not own.is_empty() { @statement("graph", own) }
-  @depth -= 1
+  _ = @path.pop()
   @line("}")
 }
 
 fn Output.finish(take self) -> Text {
   // Every cluster that was opened has been closed.
-  proved require @depth == 0
+  proved require @path.is_empty()
 
   @text
 }
@@ -118,7 +112,7 @@ fn Output.statement(edit self, subject: Str, settings: [Text]) {
 }
 
 fn Output.line(edit self, line: Str) {
-  for _ in 0..min(@depth, deepest_indent) { @text.add("  ") }
+  for _ in 0..min(@path.size, deepest_indent) { @text.add("  ") }
   @text.add("{line}\n")
 }
 
