@@ -7,7 +7,7 @@ import ./defaults { Factored, Member, factor }
 import ./escaping { escape_label, escape_value, quote }
 import ./folding { Anchor }
 import ./graph { Cluster, End, box_id, cluster_id, node_id, root }
-import ./picture { Arrow, Picture, Shape }
+import ./picture { Arrow, Picture, Shape, shape_id }
 import ./style { Attributes }
 
 // Deeper clusters aren't indented further, or the text would grow with the square of their depth.
@@ -117,6 +117,13 @@ fn Output.line(edit self, line: Str) {
 }
 
 fn anchor_id(anchor: Anchor) -> Text {
+  // It's the identifier of a shape, and then the port of the field, if there is one.
+  claim if anchor is :node(End { point: some(point), .. }) {
+    result == shape_id(anchor) + ":" + point.id()
+  } else {
+    result == shape_id(anchor)
+  }
+
   match anchor {
     :node(End { node, point: none }) => node_id(node)
     :node(End { node, point: some(point) }) => "{node_id(node)}:{point.id()}"

@@ -1,10 +1,12 @@
 // Writes a diagram far larger than anyone could look at, whole and folded, to show that the work
-// grows no faster than the diagram does.
+// grows no faster than the diagram does, and that nothing is confused when positions are large.
 import dotgraph { Diagram, Field, Style }
 
 const clusters = 10_000
 const nodes = 200_000
 const edges = 600_000
+
+fn target_of(edge: Int) -> Int { edge * 7919 % 199_999 }
 
 fn build() -> Diagram<Int> {
   var diagram = Diagram<Int>.new()
@@ -20,9 +22,7 @@ fn build() -> Diagram<Int> {
   }
 
   dashed = Style([("style", "dashed")])
-  for n in 0..edges {
-    diagram.add_edge(n % nodes, n * 7919 % 199_999, "", dashed, "out")
-  }
+  for n in 0..edges { diagram.add_edge(n % nodes, target_of(n), "", dashed, "out") }
 
   diagram
 }
@@ -40,6 +40,50 @@ fn edges_shown(dot: Str) -> Int {
   })
 }
 
+fn number_between(line: Str, before: Str, after: Str) -> Int? {
+  rest = try line.cut_text(before).1
+  rest.cut_text(after).0.replace(",", "").to_int()
+}
+
+fn id_of(diagram: Diagram<Int>, node: Int) -> Text {
+  diagram.id_of(node) else panic("every node was added")
+}
+
+// Each node is drawn with its own identifier and tooltip or is counted in a box, no identifier is
+// declared twice, and each edge joins two that are declared.
+fn check_identifiers(diagram: Diagram<Int>, dot: Str) {
+  var declared = Set<Str>(), nodes_shown = 0
+  for line in dot.lines() {
+    match line.trim_suffix(";").words().list() {
+      ["subgraph", id, ..] => if not declared.add(id) { panic("declared twice: {line}") }
+      [from, "->", to, ..] => {
+        if not (declared.has(from.cut(':').0) and declared.has(to)) { panic("a loose end: {line}") }
+      }
+      ["digraph" | "graph" | "node" | "edge" | "}", ..] => {}
+      [id, ..] => {
+        if not declared.add(id) { panic("declared twice: {line}") }
+        if number_between(line, "object ", "|") is some(n) {
+          if id != id_of(diagram, n) or not line.contains("\"at {n}\"") { panic("not {n}: {line}") }
+          nodes_shown += 1
+        } else {
+          nodes_shown += number_between(line, `\n`, " node") else panic("no count in {line}")
+        }
+      }
+      [] => panic("a blank line")
+    }
+  }
+
+  if nodes_shown != nodes { panic("the nodes don't add up") }
+}
+
+// With nothing folded, each edge is drawn in its turn, between its own nodes.
+fn check_edges(diagram: Diagram<Int>, dot: Str) {
+  for n, line in dot.lines().filter(line => line.contains(" -> ")) {
+    wanted = "{id_of(diagram, n % nodes)}:p1_0 -> {id_of(diagram, target_of(n))};"
+    if line.trim() != wanted { panic("{line} should be {wanted}") }
+  }
+}
+
 fn main() {
   diagram = build()
   every_cluster = List.filled_by(clusters, n => "c{n}")
@@ -49,5 +93,7 @@ fn main() {
     Console.print("wrote {dot.size} bytes in {Clock.monotonic() - start}")
     if edges_shown(dot) != edges { panic("the edges don't add up") }
     if dot.count("fontname") > clusters { panic("the font wasn't factored out") }
+    check_identifiers(diagram, dot)
+    if folded == 0 { check_edges(diagram, dot) }
   }
 }
