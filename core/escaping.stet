@@ -3,6 +3,7 @@
 // Graphviz unwraps a value in two stages. Its lexer removes the quotes, and then the code that uses
 // the attribute reads backslash escapes and, in text that it draws, HTML entities. So a value goes
 // through one of the `escape_` functions first, and through `quote` last.
+import ./reading { entity_is_read, read_value, shown, text_of }
 
 // Some releases of Graphviz reject a quoted string of more than 16 KB.
 const piece_size = 4096
@@ -25,13 +26,27 @@ pub fn escape_field(text: Str) -> Text {
 }
 
 // Escapes text that's drawn, such as a label.
-pub fn escape_label(text: Str) -> Text { escape_value(text.replace("&", "&amp;")) }
+pub fn escape_label(text: Str) -> Text { escape(text, is_drawn: true) }
 
 // Escapes a value in which Graphviz doesn't read entities, such as a color or a URL.
-pub fn escape_value(text: Str) -> Text {
+pub fn escape_value(text: Str) -> Text { escape(text, is_drawn: false) }
+
+fn escape(text: Str, is_drawn: Bool) -> Text {
+  claim text_of(utf8_chars(result), is_drawn) == utf8_chars(text).map(char => shown(char))
+
   var escaped = ""
+  spec var done = utf8_chars("")
   for char in text.chars {
+    invariant utf8_chars(text) == done + utf8_chars(_rest)
+    invariant read_value(utf8_chars(escaped), is_drawn).place is :plain
+    invariant read_value(utf8_chars(escaped), is_drawn).text == done.map(each => shown(each))
+
+    spec done = done + [Int(char)]
     match char {
+      '&' if is_drawn => {
+        proof entity_is_read(escaped)
+        escaped.add("&amp;")
+      }
       '\\' => escaped.add(`\\`)
       '\n' => escaped.add(`\n`)
       else => escaped.push_char(visible(char))
