@@ -1,6 +1,8 @@
 // Laws that compare several calls. This file is only here for its proofs.
+import ./core/escaping { escape_label, escape_value, quote }
 import ./core/graph { box_id, cluster_id, node_id }
 import ./core/label { Point }
+import ./core/reading { identifier, shown, text_of, values_are_paired }
 import ./dotgraph { Diagram }
 
 // Different nodes never share an identifier, whatever their labels are.
@@ -20,4 +22,19 @@ pub proof fn positions_have_their_own_ids(a: Size, b: Size) {
 pub proof fn fields_have_their_own_ports(a: Point, b: Point) {
   require a != b
   claim a.id() != b.id()
+}
+
+// Any text, once it's escaped and quoted, is one whole identifier that stands for that text.
+pub proof fn labels_read_back(text: Str) {
+  claim identifier(quote(escape_label(text))) is some(value)
+    and text_of(value, is_drawn: true) == utf8_chars(text).map(char => shown(char))
+
+  values_are_paired(utf8_chars(escape_label(text)), true)
+}
+
+pub proof fn values_read_back(text: Str) {
+  claim identifier(quote(escape_value(text))) is some(value)
+    and text_of(value, is_drawn: false) == utf8_chars(text).map(char => shown(char))
+
+  values_are_paired(utf8_chars(escape_value(text)), false)
 }

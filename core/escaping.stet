@@ -3,7 +3,7 @@
 // Graphviz unwraps a value in two stages. Its lexer removes the quotes, and then the code that uses
 // the attribute reads backslash escapes and, in text that it draws, HTML entities. So a value goes
 // through one of the `escape_` functions first, and through `quote` last.
-import ./reading { entity_is_read, read_value, shown, text_of }
+import ./reading { identifier, lex, pairing, read_value, shown, text_of }
 
 // Some releases of Graphviz reject a quoted string of more than 16 KB.
 const piece_size = 4096
@@ -44,7 +44,7 @@ fn escape(text: Str, is_drawn: Bool) -> Text {
     spec done = done + [Int(char)]
     match char {
       '&' if is_drawn => {
-        proof entity_is_read(escaped)
+        proof reading.entity_is_read(escaped)
         escaped.add("&amp;")
       }
       '\\' => escaped.add(`\\`)
@@ -66,15 +66,24 @@ fn visible(char: Char) -> Char {
 
 // Returns escaped text as one DOT identifier, which has quotes unless it's a plain word or number.
 pub fn quote(escaped: Str) -> Text {
+  claim if pairing(utf8_chars(escaped)) is :whole { identifier(result) == utf8_chars(escaped) }
+
   if escaped.size <= piece_size and is_bare(escaped) { return escaped }
 
   var quoted = "\"", piece_start = 0, is_in_escape = false
+  spec var done = utf8_chars("")
   for char in escaped.chars {
+    invariant utf8_chars(escaped) == done + utf8_chars(_rest) and quoted.starts_with("\"")
+    invariant is_quoted_so_far(utf8_chars(quoted), done, is_in_escape)
+
     if quoted.size - piece_start > piece_size and not is_in_escape {
+      proof reading.join_is_skipped(quoted)
       quoted.add(`" + "`)
       piece_start = quoted.size
     }
 
+    prove is_quoted_so_far(utf8_chars(quoted), done, is_in_escape)
+    spec done = done + [Int(char)]
     if char == '"' { quoted.push('\\') }
     quoted.push_char(char)
     is_in_escape = char == '\\' and not is_in_escape
@@ -84,9 +93,21 @@ pub fn quote(escaped: Str) -> Text {
 }
 
 fn is_bare(text: Str) -> Bool {
+  claim if result { reading.is_word_or_number(text) }
+
   first = text.get(0) else return false
   if first.is_digit() { return text.bytes.all(byte => byte.is_digit()) }
 
   text.bytes.all(byte => byte.is_letter() or byte.is_digit() or byte == '_')
     and not keywords.any(keyword => text.equals_no_case_ascii(keyword))
+}
+
+// Only for the proofs. The lexer has read back what's done, except for a backslash at its end.
+spec fn is_quoted_so_far(quoted: [Int], done: [Int], is_in_escape: Bool) -> Bool {
+  lexer = lex(quoted)
+  match pairing(done) {
+    :whole => not is_in_escape and lexer.place is :in_string and lexer.value == done
+    :escape => is_in_escape and lexer.place is :escape and lexer.value + ['\\'] == done
+    :lost => true
+  }
 }

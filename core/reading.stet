@@ -34,6 +34,97 @@ pub spec fn read_value(value: [Int], is_drawn: Bool) -> ValueReader {
   }
 }
 
+// The value of one whole DOT identifier, which is a word, a number or strings joined by " + ".
+pub spec fn identifier(written: [u8]) -> [Int]? {
+  if is_word_or_number(written) { return utf8_chars(written) }
+  lexer = lex(utf8_chars(written))
+  if lexer.place is :after_string { lexer.value } else { none }
+}
+
+pub spec fn is_word_or_number(written: [u8]) -> Bool {
+  first = written.first() else return false
+  if first is '0'..='9' {
+    return every byte in written { byte is '0'..='9' }
+  }
+
+  word = written.lower_ascii()
+  (every byte in written { byte is 'a'..='z' | 'A'..='Z' | '0'..='9' | '_' })
+    and word != "node"
+    and word != "edge"
+    and word != "graph"
+    and word != "digraph"
+    and word != "subgraph"
+    and word != "strict"
+}
+
+pub spec type LexerPlace =
+  | start
+  | in_string
+  | escape
+  | after_string
+  | before_plus
+  | after_plus
+  | lost
+
+pub spec data Lexer { place: LexerPlace, value: List<Int> }
+
+// Only the backslash before a quote is removed. One before a new line would join two lines.
+pub spec fn lex(written: [Int]) -> Lexer {
+  char = written.last() else return Lexer { place: :start, value: [] }
+  before = lex(written[..written.size - 1])
+  match before.place {
+    :start if char == '"' => Lexer { ..before, place: :in_string }
+    :in_string if char == '"' => Lexer { ..before, place: :after_string }
+    :in_string if char == '\\' => Lexer { ..before, place: :escape }
+    :in_string => Lexer { ..before, value: before.value + [char] }
+    :escape if char == '"' => Lexer { place: :in_string, value: before.value + [char] }
+    :escape if char != '\n' => Lexer { place: :in_string, value: before.value + ['\\', char] }
+    :after_string if char == ' ' => Lexer { ..before, place: :before_plus }
+    :before_plus if char == '+' => Lexer { ..before, place: :after_plus }
+    :after_plus if char == ' ' => Lexer { ..before, place: :start }
+    else => Lexer { ..before, place: :lost }
+  }
+}
+
+pub spec type Pairing = whole | escape | lost
+
+// A string can only hold a value whose escapes are `whole`, and aren't of a quote or a new line.
+pub spec fn pairing(value: [Int]) -> Pairing {
+  char = value.last() else return :whole
+  match pairing(value[..value.size - 1]) {
+    :whole => if char == '\\' { :escape } else { :whole }
+    :escape if char != '"' and char != '\n' => :whole
+    else => :lost
+  }
+}
+
+// The rest is only for the proofs.
+
+pub proof fn values_are_paired(value: [Int], is_drawn: Bool) {
+  claim match read_value(value, is_drawn).place {
+    :lost => true
+    :escape => pairing(value) is :escape
+    else => pairing(value) is :whole
+  }
+}
+
+pub proof fn join_is_skipped(written: [u8]) {
+  require is_utf8(written)
+  claim if lex(utf8_chars(written)).place is :in_string {
+    lex(utf8_chars(written + `" + "`)) == lex(utf8_chars(written))
+  }
+
+  spec chars = utf8_chars(written)
+  if lex(chars).place is not :in_string { return }
+  utf8_chars_join(written, `" + "`)
+  prove utf8_chars(`" + "`) == ['"', ' ', '+', ' ', '"']
+  prove lex(chars + ['"']).place is :after_string
+  prove lex(chars + ['"'] + [' ']).place is :before_plus
+  prove lex(chars + ['"'] + [' '] + ['+']).place is :after_plus
+  prove lex(chars + ['"'] + [' '] + ['+'] + [' ']).place is :start
+  prove utf8_chars(written + `" + "`) == chars + ['"'] + [' '] + ['+'] + [' '] + ['"']
+}
+
 pub proof fn entity_is_read(value: [u8]) {
   require is_utf8(value), read_value(utf8_chars(value), true).place is :plain
   claim read_value(utf8_chars(value + "&amp;"), true)
