@@ -3,7 +3,7 @@
 // Graphviz unwraps a value in two stages. Its lexer removes the quotes, and then the code that uses
 // the attribute reads backslash escapes and, in text that it draws, HTML entities. So a value goes
 // through one of the `escape_` functions first, and through `quote` last.
-import ./reading { identifier, lex, pairing, read_value, shown, text_of }
+import ./reading { identifier, lex, pairing, read_field, read_value, shown, text_of }
 
 // Some releases of Graphviz reject a quoted string of more than 16 KB.
 const piece_size = 4096
@@ -12,9 +12,20 @@ const keywords: List<Text> = ["node", "edge", "graph", "digraph", "subgraph", "s
 
 // Escapes the text of one field in a record's label.
 pub fn escape_field(text: Str) -> Text {
+  // The text stays inside its one field, and can't give that field a port.
+  claim read_field(utf8_chars(result)).place is :whole
+  claim text_of(read_field(utf8_chars(result)).value, true)
+    == utf8_chars(text).map(char => shown(char))
+
   label = escape_label(text)
   var escaped = "", at = 0
+  spec var done = utf8_chars("")
   for char in label.chars {
+    invariant utf8_chars(label) == done + utf8_chars(_rest)
+    invariant is_field_so_far(utf8_chars(escaped), done)
+
+    spec done = done + [Int(char)]
+
     // A space that isn't escaped is dropped at either end of a field, or after another space.
     is_dropped = char == ' ' and (at == 0 or at == label.size - 1 or label[at - 1] == ' ')
     if is_dropped or char is '{' | '}' | '|' | '<' | '>' { escaped.push('\\') }
@@ -102,7 +113,19 @@ fn is_bare(text: Str) -> Bool {
     and not keywords.any(keyword => text.equals_no_case_ascii(keyword))
 }
 
-// Only for the proofs. The lexer has read back what's done, except for a backslash at its end.
+// The rest is only for the proofs.
+
+// The field has been read back as far as is done, except for a backslash at its end.
+spec fn is_field_so_far(escaped: [Int], done: [Int]) -> Bool {
+  reader = read_field(escaped)
+  match read_value(done, true).place {
+    :lost => true
+    :escape => reader.place is :escape and reader.value + ['\\'] == done
+    else => reader.place is :whole and reader.value == done
+  }
+}
+
+// The lexer has read back what's done, except for a backslash at its end.
 spec fn is_quoted_so_far(quoted: [Int], done: [Int], is_in_escape: Bool) -> Bool {
   lexer = lex(quoted)
   match pairing(done) {

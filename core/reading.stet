@@ -98,6 +98,28 @@ pub spec fn pairing(value: [Int]) -> Pairing {
   }
 }
 
+pub spec data FieldReader { place: Pairing, value: List<Int> }
+
+// Reads one field of a record, and leaves the escapes that are a label's for `text_of`. It keeps
+// every space, though Graphviz drops some that aren't escaped.
+pub spec fn read_field(written: [Int]) -> FieldReader {
+  char = written.last() else return FieldReader { place: :whole, value: [] }
+  before = read_field(written[..written.size - 1])
+  is_syntax = char == '{' or char == '}' or char == '|' or char == '<' or char == '>'
+  match before.place {
+    :whole if char == '\\' => FieldReader { ..before, place: :escape }
+    :whole if not is_syntax => FieldReader { ..before, value: before.value + [char] }
+    :escape if is_syntax or char == ' ' => FieldReader {
+      place: :whole,
+      value: before.value + [char],
+    }
+    :escape if char == '\\' or char == 'n' => {
+      FieldReader { place: :whole, value: before.value + ['\\', char] }
+    }
+    else => FieldReader { ..before, place: :lost }
+  }
+}
+
 // The rest is only for the proofs.
 
 pub proof fn values_are_paired(value: [Int], is_drawn: Bool) {
