@@ -1,7 +1,7 @@
 // Laws that compare several calls. This file is only here for its proofs.
 import ./core/escaping { escape_label, escape_value, quote }
 import ./core/graph { box_id, cluster_id, node_id }
-import ./core/label { Point }
+import ./core/label { Label, Point }
 import ./core/reading { identifier, shown, text_of, values_are_paired }
 import ./dotgraph { Diagram }
 
@@ -37,4 +37,9 @@ pub proof fn values_read_back(text: Str) {
     and text_of(value, is_drawn: false) == utf8_chars(text).map(char => shown(char))
 
   values_are_paired(utf8_chars(escape_value(text)), false)
+}
+
+// A node's label is one whole identifier, whatever is in its fields.
+pub proof fn records_stay_in_their_quotes(label: Label, is_sideways: Bool) {
+  claim identifier(quote(label.escaped(is_sideways))) == utf8_chars(label.escaped(is_sideways))
 }

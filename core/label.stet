@@ -1,6 +1,7 @@
 // A node's label, which is either a text or rows of fields.
 import ./escaping { escape_field, escape_label }
 import ./problem { Problem }
+import ./reading { is_paired }
 import ./style { Attributes }
 
 // One cell of a label. If it names an attachment point, edges can start or end at it.
@@ -51,22 +52,51 @@ pub fn points_in(rows: [List<Field>]) -> Map<Text, Point> fails Problem {
 // Graphviz sets a record's fields side by side, or stacks them if the graph runs sideways, and each
 // pair of braces swaps the direction. Rows are to be stacked in both kinds of graph.
 pub fn Label.escaped(self, is_sideways: Bool) -> Text {
+  // So `quote` makes it one identifier.
+  claim is_paired(result)
+
   match self {
-    :text(text) => escape_label(text)
+    :text(text) => {
+      escaped = escape_label(text)
+      proof reading.values_are_paired(utf8_chars(escaped), true)
+      escaped
+    }
     :rows(rows) => {
-      stack = List.filled_by(rows.size, row => escaped_row(row, rows[row])).join("|")
-      if is_sideways { stack } else { "\{{stack}}" }
+      joined(List.filled_by(rows.size, row => escaped_row(row, rows[row])), not is_sideways)
     }
   }
 }
 
 fn escaped_row(row: Size, fields: [Field]) -> Text {
-  cells = List.filled_by(fields.size, column => {
-    text = escape_field(fields[column].text)
-    if fields[column].point is none { text } else { "<{Point { row, column }.id()}>{text}" }
-  })
+  claim is_paired(result)
 
-  if cells.size > 1 { "\{{cells.join("|")}}" } else { cells.join("|") }
+  cells = List.filled_by(fields.size, column => escaped_cell(fields[column], Point { row, column }))
+  joined(cells, cells.size > 1)
+}
+
+fn escaped_cell(field: Field, point: Point) -> Text {
+  claim is_paired(result)
+  claim result
+    == (if field.point is none { "" } else { "<{point.id()}>" }) + escape_field(field.text)
+
+  text = escape_field(field.text)
+  proof reading.fields_are_paired(utf8_chars(text))
+  proof reading.plain_is_paired("<{point.id()}>")
+  proof reading.both_are_paired("<{point.id()}>", text)
+  if field.point is none { text } else { "<{point.id()}>{text}" }
+}
+
+fn joined(parts: [Text], has_braces: Bool) -> Text {
+  proved require every part in parts { is_paired(part) }
+  claim is_paired(result)
+
+  inside = parts.join("|")
+  proof reading.all_are_paired(parts)
+  proof reading.plain_is_paired("\{")
+  proof reading.plain_is_paired("}")
+  proof reading.both_are_paired("\{", inside)
+  proof reading.both_are_paired("\{" + inside, "}")
+  if has_braces { "\{{inside}}" } else { inside }
 }
 
 // The name of the attachment point of a field, if there's such a field and it has one.

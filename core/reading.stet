@@ -98,6 +98,10 @@ pub spec fn pairing(value: [Int]) -> Pairing {
   }
 }
 
+pub spec fn is_paired(value: [u8]) -> Bool {
+  is_utf8(value) and pairing(utf8_chars(value)) is :whole
+}
+
 pub spec data FieldReader { place: Pairing, value: List<Int> }
 
 // Reads one field of a record, and leaves the escapes that are a label's for `text_of`. It keeps
@@ -121,6 +125,48 @@ pub spec fn read_field(written: [Int]) -> FieldReader {
 }
 
 // The rest is only for the proofs.
+
+pub proof fn fields_are_paired(written: [Int]) {
+  claim read_field(written).place is :lost or pairing(written) == read_field(written).place
+}
+
+proof fn pairing_starts_again(first: [Int], second: [Int]) {
+  require pairing(first) is :whole
+  claim pairing(first + second) == pairing(second)
+}
+
+pub proof fn both_are_paired(first: [u8], second: [u8]) {
+  require is_paired(first), is_paired(second)
+  claim is_paired(first + second)
+
+  utf8_chars_join(first, second)
+  pairing_starts_again(utf8_chars(first), utf8_chars(second))
+}
+
+pub proof fn plain_is_paired(ascii: [u8]) {
+  require every byte in ascii { byte < 128 and byte != '\\' }
+  claim is_paired(ascii)
+  decreases ascii.size
+
+  if ascii.last() is some(last) {
+    plain_is_paired(ascii[..ascii.size - 1])
+    utf8_push(ascii[..ascii.size - 1], last)
+  }
+}
+
+pub proof fn all_are_paired(parts: [[u8]]) {
+  require every part in parts { is_paired(part) }
+  claim is_paired(parts.join("|"))
+  decreases parts.size
+
+  if parts.size > 1 {
+    spec others = parts[..parts.size - 1]
+    all_are_paired(others)
+    plain_is_paired("|")
+    both_are_paired(others.join("|"), "|")
+    both_are_paired(others.join("|") + "|", parts[parts.size - 1])
+  }
+}
 
 pub proof fn values_are_paired(value: [Int], is_drawn: Bool) {
   claim match read_value(value, is_drawn).place {
