@@ -57,6 +57,7 @@ pub fn Diagram.add_cluster(
     @cluster_at(name) is some(position)
       and position == old @graph.clusters.size
       and @graph.clusters[position].parent == (old self).cluster_at(inside)
+      and @graph.clusters[position].label == (label else name)
       and identical(@graph.clusters[position].style, style.attributes)
   }
 
@@ -79,6 +80,7 @@ pub fn Diagram.add_node(
   claim if succeeds {
     @stored(old node) is some(stored)
       and stored.cluster == @cluster_at(inside)
+      and stored.label.is_just(label)
       and identical(stored.style, style.attributes)
   }
 
@@ -99,6 +101,10 @@ pub fn Diagram.add_record(
     @stored(old node) is some(stored)
       and stored.cluster == @cluster_at(inside)
       and stored.label == :rows(old rows)
+      and stored.style.get("shape") == (style.attributes.get("shape") else "record")
+      and every name: Text {
+        name == "shape" or stored.style.get(name) == style.attributes.get(name)
+      }
   }
 
   // An edge can attach to each of its points.

@@ -99,6 +99,14 @@ fn joined(parts: [Text], has_braces: Bool) -> Text {
   if has_braces { "\{{inside}}" } else { inside }
 }
 
+// Whether the label is this text, either by itself or as a record's only field.
+pub spec fn Label.is_just(self, text: Str) -> Bool {
+  match self {
+    :text(shown) => shown == text
+    :rows(rows) => rows is [[only]] and only.text == text and only.point is none
+  }
+}
+
 // The name of the attachment point of a field, if there's such a field and it has one.
 pub spec fn name_at(rows: [List<Field>], row: Int, column: Int) -> Text? {
   (try (try rows.get(row)).get(column)).point

@@ -8,6 +8,9 @@ const reserved: List<Text> = ["label", "headport", "tailport", "key"]
 
 // How a node, an edge, a cluster or a whole diagram looks.
 pub type Style { pub readonly attributes: Attributes }
+  // No style can replace a label, move an edge to another field, or merge two edges.
+  claim not @attributes.has("label") and not @attributes.has("key")
+  claim not @attributes.has("headport") and not @attributes.has("tailport")
 
 // Makes a style from the names and values of attributes. If a name is repeated, its last value
 // wins.
