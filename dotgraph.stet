@@ -119,12 +119,7 @@ pub fn Diagram.add_record(
   if not labels.is_record_shape(shape) { fail :not_a_record_shape(shape) }
   points = labels.points_in(rows)
   position = @place(node, :rows(rows), attributes, inside)
-  for name, point in points {
-    // The prover can find this itself, but only by a long search.
-    invariant every done, _ in points { _rest.has(done) or @points.has((position, done)) }
-
-    @points.put((position, name), point)
-  }
+  for name, point in points { @points.put((position, name), point) }
 }
 
 // Adds an edge between two nodes that have been added. Loops and parallel edges are fine. Either

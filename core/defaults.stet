@@ -67,6 +67,8 @@ fn declare_defaults(parents: [Size], polls: [Poll]) -> (List<Attributes>, List<A
   var in_force = List<Attributes>(), declared = List<Attributes>()
   for cluster, parent in parents {
     invariant in_force.size == cluster and declared.size == cluster
+
+    // Each cluster so far has what it declares in force, and otherwise what its parent has.
     invariant every done in 0..cluster { is_declared(parents, in_force, declared, done) }
 
     inherited = if cluster == root { Attributes() } else { in_force[parent] }

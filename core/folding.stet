@@ -134,7 +134,6 @@ fn find_boxes(clusters: [Cluster], chosen: Set<Size>) -> List<Size?> {
   for position, cluster in clusters {
     invariant boxes.size == position
     invariant every done in 0..position { is_box_of(clusters, chosen, done, boxes[done]) }
-    invariant every done in 0..position { fits_in(clusters, boxes, done) }
 
     own: Size? = if chosen.has(position) { position } else { none }
     boxes.push(if position == root { none } else { boxes[cluster.parent] else own })

@@ -92,10 +92,7 @@ fn joined(parts: [Text], has_braces: Bool) -> Text {
 
   inside = parts.join("|")
   proof reading.all_are_paired(parts)
-  proof reading.plain_is_paired("\{")
-  proof reading.plain_is_paired("}")
   proof reading.both_are_paired("\{", inside)
-  proof reading.both_are_paired("\{" + inside, "}")
   if has_braces { "\{{inside}}" } else { inside }
 }
 

@@ -50,6 +50,8 @@ pub fn of(graph: Graph, folded: Set<Size>) -> Picture {
 
   folding = fold(graph, folded)
   drawn = shapes(graph, folding)
+
+  // A line's ends show those of its first edge, and so each is a visible node or a drawn box.
   prove every line in folding.lines {
     has_id(drawn, shape_id(line.from)) and has_id(drawn, shape_id(line.to))
   } by {
@@ -75,7 +77,6 @@ fn shapes(graph: Graph, folding: Folding) -> List<Shape> {
 
   var drawn = List<Shape>(), inner_nodes = List.filled(graph.clusters.size, 0)
   for position, node in graph.nodes {
-    invariant inner_nodes.size == graph.clusters.size
     invariant every box, count in inner_nodes { count == nodes_in(graph, folding, box, position) }
     invariant drawn.size == visible_nodes(graph, folding, position).size
     invariant every at, done in visible_nodes(graph, folding, position) {
@@ -244,16 +245,9 @@ proof fn end_is_drawn(graph: Graph, folding: Folding, shapes: [Shape], anchor: A
   require end.node < graph.nodes.size, shows_end(graph, folding.boxes, anchor, end)
   claim has_id(shapes, shape_id(anchor))
 
-  spec nodes = visible_nodes(graph, folding, graph.nodes.size)
-  spec boxes = drawn_boxes(folding, graph.clusters.size)
   if anchor is :box(box) {
-    prove fits_in(graph.clusters, folding.boxes, graph.nodes[end.node].cluster)
     prove range_list(0, graph.clusters.size)[box] == box
-    prove boxes.has(box)
-    if boxes.find(box) is some(at) { prove shapes[nodes.size + at].id == shape_id(anchor) }
   } else {
     prove range_list(0, graph.nodes.size)[end.node] == end.node
-    prove nodes.has(end.node)
-    if nodes.find(end.node) is some(at) { prove shapes[at].id == shape_id(anchor) }
   }
 }

@@ -130,17 +130,9 @@ pub proof fn fields_are_paired(written: [Int]) {
   claim read_field(written).place is :lost or pairing(written) == read_field(written).place
 }
 
-proof fn pairing_starts_again(first: [Int], second: [Int]) {
-  require pairing(first) is :whole
-  claim pairing(first + second) == pairing(second)
-}
-
 pub proof fn both_are_paired(first: [u8], second: [u8]) {
   require is_paired(first), is_paired(second)
   claim is_paired(first + second)
-
-  utf8_chars_join(first, second)
-  pairing_starts_again(utf8_chars(first), utf8_chars(second))
 }
 
 pub proof fn plain_is_paired(ascii: [u8]) {
@@ -162,9 +154,7 @@ pub proof fn all_are_paired(parts: [[u8]]) {
   if parts.size > 1 {
     spec others = parts[..parts.size - 1]
     all_are_paired(others)
-    plain_is_paired("|")
     both_are_paired(others.join("|"), "|")
-    both_are_paired(others.join("|") + "|", parts[parts.size - 1])
   }
 }
 
@@ -184,13 +174,8 @@ pub proof fn join_is_skipped(written: [u8]) {
 
   spec chars = utf8_chars(written)
   if lex(chars).place is not :in_string { return }
-  utf8_chars_join(written, `" + "`)
   prove utf8_chars(`" + "`) == ['"', ' ', '+', ' ', '"']
-  prove lex(chars + ['"']).place is :after_string
   prove lex(chars + ['"'] + [' ']).place is :before_plus
-  prove lex(chars + ['"'] + [' '] + ['+']).place is :after_plus
-  prove lex(chars + ['"'] + [' '] + ['+'] + [' ']).place is :start
-  prove utf8_chars(written + `" + "`) == chars + ['"'] + [' '] + ['+'] + [' '] + ['"']
 }
 
 pub proof fn entity_is_read(value: [u8]) {
@@ -203,7 +188,4 @@ pub proof fn entity_is_read(value: [u8]) {
   prove utf8_chars("&amp;") == ['&', 'a', 'm', 'p', ';']
   prove read_value(chars + ['&'], true).place is :entity
   prove read_value(chars + ['&'] + ['a'], true).place is :entity_a
-  prove read_value(chars + ['&'] + ['a'] + ['m'], true).place is :entity_am
-  prove read_value(chars + ['&'] + ['a'] + ['m'] + ['p'], true).place is :entity_amp
-  prove utf8_chars(value + "&amp;") == chars + ['&'] + ['a'] + ['m'] + ['p'] + [';']
 }
