@@ -44,6 +44,10 @@ expect look_of_box("bgcolor=navy style=filled fillcolor=pink") == "fillcolor=pin
 expect look_of_box("bgcolor=navy style=radial color=pink")
   == "color=pink fillcolor=pink style=radial"
 
+// A fill's own color comes before the general one.
+expect look_of_box("style=filled color=red fillcolor=pink")
+  == "color=red fillcolor=pink style=filled"
+
 // A pen's color is only for the outline, even where color was also the fill.
 expect look_of_box("color=pink pencolor=red style=filled")
   == "color=red fillcolor=pink style=filled"

@@ -6,12 +6,16 @@ const clusters = 10_000
 const nodes = 200_000
 const edges = 600_000
 
+fn parent_of(cluster: Int) -> Int? {
+  if cluster < 10 { none } else { cluster / 10 }
+}
+
 fn target_of(edge: Int) -> Int { edge * 7919 % 199_999 }
 
 fn build() -> Diagram<Int> {
   var diagram = Diagram<Int>.new()
   for n in 0..clusters {
-    parent: Text? = if n < 10 { none } else { "c{n / 10}" }
+    parent: Text? = parent_of(n).map(outer => "c{outer}")
     diagram.add_cluster("c{n}", inside: parent)
   }
 
@@ -22,7 +26,10 @@ fn build() -> Diagram<Int> {
   }
 
   dashed = Style([("style", "dashed")])
-  for n in 0..edges { diagram.add_edge(n % nodes, target_of(n), "", dashed, "out") }
+  bold = Style([("style", "bold")])
+  for n in 0..edges {
+    diagram.add_edge(n % nodes, target_of(n), "", if n % 7 == 0 { bold } else { dashed }, "out")
+  }
 
   diagram
 }
@@ -76,11 +83,28 @@ fn check_identifiers(diagram: Diagram<Int>, dot: Str) {
   if nodes_shown != nodes { panic("the nodes don't add up") }
 }
 
-// With nothing folded, each edge is drawn in its turn, between its own nodes.
+// With nothing folded, each edge is drawn in its turn, between its own nodes and in its own style.
 fn check_edges(diagram: Diagram<Int>, dot: Str) {
   for n, line in dot.lines().filter(line => line.contains(" -> ")) {
-    wanted = "{id_of(diagram, n % nodes)}:p1_0 -> {id_of(diagram, target_of(n))};"
+    style = if n % 7 == 0 { " [style=bold]" } else { "" }
+    wanted = "{id_of(diagram, n % nodes)}:p1_0 -> {id_of(diagram, target_of(n))}{style};"
     if line.trim() != wanted { panic("{line} should be {wanted}") }
+  }
+}
+
+// Each frame has its own label and is inside its parent's, and each node is in its cluster's frame.
+fn check_frames(dot: Str) {
+  var open = List<Int>()
+  for line in dot.lines() {
+    if number_between(line, "subgraph cluster_", " ") is some(position) {
+      cluster = position - 1
+      if open.last() != parent_of(cluster) { panic("in the wrong frame: {line}") }
+      open.push(cluster)
+    } else if number_between(line, "object ", "|") is some(n) {
+      if open.last() != n % clusters { panic("in the wrong frame: {line}") }
+    } else if number_between(line, "graph [label=c", "]") is some(cluster) {
+      if open.pop() != cluster { panic("on the wrong frame: {line}") }
+    }
   }
 }
 
@@ -94,6 +118,7 @@ fn main() {
     if edges_shown(dot) != edges { panic("the edges don't add up") }
     if dot.count("fontname") > clusters { panic("the font wasn't factored out") }
     check_identifiers(diagram, dot)
+    check_frames(dot)
     if folded == 0 { check_edges(diagram, dot) }
   }
 }

@@ -62,6 +62,12 @@ test "rows are still stacked in a graph that runs sideways" {
   expect diagram.to_dot().contains(`label="Pair\<T\>|{<p1_0>left|<p1_1>right}"`)
 }
 
+test "rows are stacked by braces in a graph that runs down or up" {
+  var diagram = Diagram<Int>.new(style: Style([("rankdir", each("TB", "BT"))]))
+  diagram.add_record(1, pair())
+  expect diagram.to_dot().contains(`label="{Pair\<T\>|{<p1_0>left|<p1_1>right}}"`)
+}
+
 test "a text isn't split into fields when its node has a record's shape" {
   var diagram = Diagram<Int>.new()
   diagram.add_node(1, "a|b", Style([("shape", each("record", "Mrecord"))]))
