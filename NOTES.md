@@ -18,6 +18,7 @@
 5. Whatever is in my labels and styles is only ever text. It can't break the DOT, or add a node, a
    field or an attribute.
 6. An edge leaves and arrives at the fields that I named, or else it's refused.
+7. No diagram makes a call panic or run forever.
 
 ## Other rules
 - The same calls always give the same text.

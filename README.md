@@ -4,7 +4,8 @@ A Stet package that writes your nodes, edges and nested clusters as DOT text, fo
 It assigns the identifiers, escapes the labels, moves common attributes into defaults, and can fold
 clusters into single boxes. It uses no ports, and sets no limits.
 
-Add it with `stet add DIR local/dotgraph`, where DIR is this folder.
+Add it with `stet add DIR local/dotgraph`, where DIR is this folder. That proves that it can't
+panic, which takes about half a minute the first time.
 
 ```stet
 import local/dotgraph { Diagram, Field, Style }
@@ -80,23 +81,48 @@ to, so a cluster's isn't inherited by what's inside it.
 
 ## What's proved, and what's tested
 
+A diagram becomes a picture, which lists the nodes, boxes, frames and edges to draw. The writer then
+factors the picture's styles, escapes its texts, and puts the statements together.
+
 Proved for every diagram:
+- **A call stores the node, cluster or edge that you gave it,** and changes nothing that was added
+  before. A call to add one that's refused changes nothing at all.
+- **An edge is stored at the fields that you named,** and is only refused if a node or a point isn't
+  there. Different fields of a record have different ports.
+- **Different nodes have different identifiers,** whatever their labels, and no node's identifier is
+  also a box's or a cluster's. They're the ones in the picture, and the ones that `id_of` returns.
+- **Folding hides just what's in the clusters that you named.** The picture has every other node
+  once, and one box for each outermost folded cluster, where that cluster was. The box's label has
+  the number of nodes inside it, and of the edges with both ends inside it.
+- **Folding accounts for each edge exactly once.** An edge that no box counts belongs to one edge of
+  the picture, whose ends are its own nodes and points, or else the boxes around them. Those ends
+  are in the picture too. Rerouted edges with the same ends are always combined, with the label,
+  count and attributes described above, and edges between visible nodes never are.
+- **A box has its cluster's font, line width, tooltip and link,** and never has the style `invis`.
 - **Factoring defaults changes no style.** Looking up any attribute of a node or an edge, first in
   its own settings and then in the defaults around it, gives the value that it had, or nothing if it
   had none.
-- **Different nodes have different identifiers,** whatever their labels, and no node's identifier is
-  also a box's or a cluster's. The proof is checked with Int as the type of the nodes.
-- **Folding accounts for each edge exactly once.** A box counts just the edges with both ends inside
-  it. Every other edge belongs to one edge to draw, whose ends are its own nodes and points, or else
-  the outermost folded clusters around them. Edges between visible nodes are never combined.
+- **Escaped text is only ever text.** Once a label or a value is escaped and quoted, it's one whole
+  DOT identifier that reads back as what you wrote, with symbols for control characters. A field's
+  text can't add a field or a port, and a record's label can't get out of its quotes.
+- **No call panics or runs forever,** unless memory runs out. That leaves out hashing and comparing
+  your own nodes.
 
-Those proofs stop before the text is written. Turning their results into DOT is only tested: the
-escaping, the fields and their points, which nodes and frames appear, the counts as they're printed,
-and the styles of boxes and combined edges. So are refusals, and that rerouted edges with the same
-ends are always combined. The tests read the text back and compare it with a plain model, on
-generated diagrams and hostile labels. Their DOT reader is their own, written from Graphviz's rules.
-The output hasn't yet been run through Graphviz itself.
+The claims about `Diagram`'s own methods are checked with Int as the type of the nodes, and most of
+them with the demo's type too. The code behind those methods doesn't depend on the type.
 
-That the clusters form a tree, and that each stored position refers to something, is checked on every
-call that writes DOT. test/large.stet writes 200,000 nodes and 600,000 edges, which takes about a
-second and 750 MB.
+The proofs stop at the picture, the factored styles and each escaped text. These are only tested:
+- **Putting the statements together:** that each frame, node and edge of the picture is written
+  once, in its place and with its own settings, and that each text gets the right kind of escaping.
+- How a record's fields are laid out in rows, that each gets its own port there, and that the spaces
+  in a field are kept.
+- A box's colors and line style, the diagram's title and style, and which values become defaults.
+- Which `Problem` a refusal gives, and which records and styles are accepted.
+
+The tests read the text back and compare it with a plain model, on generated diagrams, hostile texts
+and records of 300 fields. test/large.stet writes 200,000 nodes and 600,000 edges, which takes about
+a second and 750 MB, and checks their identifiers, frames, ends and counts.
+
+The tests' DOT reader, and the one that the proofs use in core/reading.stet, are both written from
+Graphviz's rules. The output hasn't yet been run through Graphviz itself, so they could share a
+mistake with the writer.
