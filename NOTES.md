@@ -27,7 +27,8 @@
 - A default is the attribute's commonest value, and is only declared where it saves settings. Each
   inner cluster counts as one vote. Labels never become defaults.
 - A box takes its cluster's colors, line style, font, tooltip and link, and has the shape `box3d`.
-  It's visible even if the cluster's frame wasn't.
+  It's filled just as the frame would be, and an empty color counts as not set. It drops the style
+  `invis`, but keeps a transparent color or a `penwidth` of 0.
 - A record's rows are stacked from top to bottom, whichever `rankdir` the diagram's style has.
 - A control character other than a new line is shown as its symbol, such as ␉ for a tab. Those from
   U+0080 to U+009F have no symbols, and are written as they are.

@@ -9,35 +9,50 @@ const carried_over: List<Text> = [
   "tooltip", "URL", "href", "target", "id", "class", "layer",
 ]
 
+// What Graphviz fills a frame with, if it has no color. Every color scheme has this name.
+const default_fill = "lightgrey"
+
 pub fn box_style(cluster: Attributes) -> Attributes {
   claim has_look_of(result, cluster)
 
   var box = cluster.filter((name, _) => carried_over.has(name))
   box["shape"] = "box3d"
 
-  styles = (cluster.get("style") else "").split(',').map(word => word.trim())
+  styles = style_words(cluster.get("style") else "")
   line_style = without_invisible(styles)
   if line_style == "" { box.swap_remove("style") } else { box["style"] = line_style }
 
-  // A node has no bgcolor. If that were dropped, a light label could lose its dark background.
   is_filled = styles.has("filled") or styles.has("radial")
-  if is_filled and (cluster.get("fillcolor") else cluster.get("color")) is some(fill) {
-    box["fillcolor"] = fill
-  } else if cluster.get("bgcolor") is some(background) {
+  fill = color_in(cluster, "fillcolor") else color_in(cluster, "color")
+  if color_in(cluster, "bgcolor") is some(background) and (fill is none or not is_filled) {
+    // A node has no bgcolor. If that were dropped, a light label could lose its dark background.
     box["fillcolor"] = background
     if not is_filled {
       proof comma_spells_nothing(line_style, "filled")
       box["style"] = if line_style == "" { "filled" } else { "{line_style},filled" }
     }
+  } else if is_filled or styles.has("striped") {
+    // Without a fillcolor, a node would be filled with the color of its outline.
+    box["fillcolor"] = fill else default_fill
   }
 
-  if cluster.get("pencolor") is some(outline) { box["color"] = outline }
+  if color_in(cluster, "pencolor") is some(outline) { box["color"] = outline }
   box
 }
 
+// Graphviz takes an empty color as one that isn't set.
+fn color_in(cluster: Attributes, name: Str) -> Str? {
+  color = try cluster.get(name)
+  if color.is_empty() { none } else { color }
+}
+
+// Graphviz needs no comma after a word's arguments, as in "setlinewidth(2) filled".
+fn style_words(style: Str) -> List<Text> {
+  style.replace(")", "),").split(',').map(word => "{word.trim()}").filter(word => word != "")
+}
+
 // An invisible cluster still shows its contents, so the box that stands for them has to show.
-// Graphviz needs no comma after a parenthesis, so the word needn't be at the start of its part.
-fn without_invisible(styles: [Str]) -> Text {
+fn without_invisible(styles: [Text]) -> Text {
   claim not result.contains("invis")
 
   visible = styles.filter(word => not word.contains("invis"))

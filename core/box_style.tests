@@ -57,9 +57,15 @@ expect look_of_box("style=invis") == ""
 expect look_of_box("style=invisible,bold") == "style=bold"
 
 test "a box is visible wherever the word is in its cluster's style" {
-  word = each("invis", "invisible", " invis", "invis ", "setlinewidth(2) invis")
+  word = each("invis", "invisible", " invis", "invis ")
   style = each("{word},dashed,bold", "dashed,{word},bold", "dashed, bold,{word}")
   expect box_style(Map.of_pairs([("style", style)])).get("style") == "dashed,bold"
+}
+
+test "a box is visible, and keeps its line width, when no comma comes between the two" {
+  (before, after) = each(("", ",dashed,bold"), ("dashed,", ",bold"), ("dashed,bold,", ""))
+  box = box_style(Map.of_pairs([("style", "{before}setlinewidth(2) invis{after}")]))
+  expect box.get("style") == "{before}setlinewidth(2){after}"
 }
 
 test "a fill is found among words that have spaces around them" {
