@@ -167,6 +167,11 @@ pub fn Diagram.to_dot(self) -> Text {
     every node in @nodes { @is_drawn(node, drawn) }
   }
 
+  // What's returned is the text of this diagram's picture, with nothing folded.
+  claim before picture.of(source, folded) { identical(source, @graph) and folded.is_empty() }
+  claim before writer.write(drawn) { last picture.of returned made and identical(made, drawn) }
+  claim last writer.write returned text and text == result
+
   writer.write(@draw(Set()))
 }
 
@@ -174,9 +179,14 @@ pub fn Diagram.to_dot(self) -> Text {
 // inside another, only the outer box is drawn. The diagram itself isn't changed.
 pub fn Diagram.to_folded_dot(self, clusters: [Text]) -> Text fails Problem {
   claim fails == clusters.any(name => not @cluster_names.has(name))
-  claim before Diagram.draw(_, folded) {
+  claim before picture.of(_, folded) {
     every at, name in @cluster_names.keys() { folded.has(at + 1) == clusters.has(name) }
   }
+
+  // What's returned is the text of this diagram's picture, with just those clusters folded.
+  claim before picture.of(source, _) { identical(source, @graph) }
+  claim before writer.write(drawn) { last picture.of returned made and identical(made, drawn) }
+  claim if succeeds { last writer.write returned text and text == result }
 
   writer.write(@draw(Set.of(clusters.map(name => @container(name)))))
 }
