@@ -53,6 +53,7 @@ pub fn Diagram.add_cluster(
 ) fails Problem {
   claim fails == ((old @cluster_names).has(name) or (old self).cluster_at(inside) is none)
   claim if fails { identical(self, old self) }
+  claim if succeeds { @has_grown(old self, clusters: 1, nodes: 0, edges: 0) }
   claim if succeeds {
     @cluster_at(name) is some(position)
       and position == old @graph.clusters.size
@@ -77,6 +78,7 @@ pub fn Diagram.add_node(
 ) fails Problem {
   claim fails == ((old self).has_node(old node) or (old self).cluster_at(inside) is none)
   claim if fails { identical(self, old self) }
+  claim if succeeds { @has_grown(old self, clusters: 0, nodes: 1, edges: 0) }
   claim if succeeds {
     @stored(old node) is some(stored)
       and stored.cluster == @cluster_at(inside)
@@ -97,6 +99,7 @@ pub fn Diagram.add_record(
   inside: Str? = none,
 ) fails Problem {
   claim if fails { identical(self, old self) }
+  claim if succeeds { @has_grown(old self, clusters: 0, nodes: 1, edges: 0) }
   claim if succeeds {
     @stored(old node) is some(stored)
       and stored.cluster == @cluster_at(inside)
@@ -135,6 +138,7 @@ pub fn Diagram.add_edge(
 ) fails Problem {
   // One edge is added, between the nodes and fields that were named, or else nothing changes.
   claim if fails { identical(self, old self) }
+  claim if succeeds { @has_grown(old self, clusters: 0, nodes: 0, edges: 1) }
   claim if succeeds {
     @graph.edges.last() is some(edge)
       and identical(@graph.edges, old @graph.edges + [edge])
@@ -239,6 +243,19 @@ spec fn Diagram.extends(self, earlier: Diagram<Node>) -> Bool {
     and (every node in earlier.nodes { @nodes.position(node) == earlier.nodes.position(node) })
     and (every name in earlier.cluster_names { @cluster_at(name) == earlier.cluster_at(name) })
     and every key, _ in earlier.points { @points.has(key) }
+}
+
+// Just this many of each were added.
+spec fn Diagram.has_grown(
+  self,
+  earlier: Diagram<Node>,
+  clusters: Int,
+  nodes: Int,
+  edges: Int,
+) -> Bool {
+  @graph.clusters.size == earlier.graph.clusters.size + clusters
+    and @graph.nodes.size == earlier.graph.nodes.size + nodes
+    and @graph.edges.size == earlier.graph.edges.size + edges
 }
 
 spec fn Diagram.cluster_at(self, name: Str?) -> Int? {
