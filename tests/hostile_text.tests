@@ -144,3 +144,10 @@ test "a text that's written in several pieces reads back" {
   piece = each(Piece.all)
   expect_round_trip(piece.written.repeat(5000), piece.drawn.repeat(5000))
 }
+
+test "a very long text isn't cut short" {
+  text = "0123456789".repeat(30_000)
+  expect_round_trip(text, text)
+  expect_values_round_trip(text, text)
+  expect_folded_round_trip(text, text)
+}
