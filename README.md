@@ -5,7 +5,8 @@ It assigns the identifiers, escapes the labels, moves common attributes into def
 clusters into single boxes. It uses no ports, and sets no limits.
 
 Add it with `stet add DIR local/dotgraph`, where DIR is this folder. That proves that it can't
-panic, which takes about half a minute the first time.
+panic, which takes about half a minute the first time. To rely on that in your own program, write
+`claim never panics`, since `must not panic` is refused at this package's guards.
 
 ```stet
 import local/dotgraph { Diagram, Field, Style }
@@ -66,8 +67,11 @@ there. So does a style that sets `label`, `headport`, `tailport` or `key`, and a
 other shape.
 
 Labels and values are plain text, with `"\n"` for a new line. Graphviz's own escapes, such as `\N`
-and `\l`, and HTML are shown as they're written. A style applies to just the thing that it's given
-to, so a cluster's isn't inherited by what's inside it.
+and `\l`, and HTML are shown as they're written. For that, each backslash is doubled. Graphviz only
+undoes it in text such as labels and links, so write a path, as in `image`, with `/`.
+
+A style applies to just the thing that it's given to, so a cluster's isn't inherited by what's
+inside it.
 
 ## Folding
 
@@ -85,8 +89,10 @@ A diagram becomes a picture, which lists the nodes, boxes, frames and edges to d
 factors the picture's styles, escapes its texts, and puts the statements together.
 
 Proved for every diagram:
-- **A call stores the node, cluster or edge that you gave it,** and changes nothing that was added
-  before. A call to add one that's refused changes nothing at all.
+- **A call stores the node, cluster or edge that you gave it,** adds nothing else, and changes
+  nothing that was added before. A call to add one that's refused changes nothing at all.
+- **A style holds the last value that you gave each attribute,** and only the four names above are
+  refused.
 - **An edge is stored at the fields that you named,** and is only refused if a node or a point isn't
   there. Different fields of a record have different ports.
 - **Different nodes have different identifiers,** whatever their labels, and no node's identifier is
@@ -98,13 +104,14 @@ Proved for every diagram:
   the picture, whose ends are its own nodes and points, or else the boxes around them. Those ends
   are in the picture too. Rerouted edges with the same ends are always combined, with the label,
   count and attributes described above, and edges between visible nodes never are.
-- **A box has its cluster's font, line width, tooltip and link,** and never has the style `invis`.
+- **A box has its cluster's font, `penwidth`, tooltip and link,** and never has the style `invis`.
 - **Factoring defaults changes no style.** Looking up any attribute of a node or an edge, first in
   its own settings and then in the defaults around it, gives the value that it had, or nothing if it
   had none.
 - **Escaped text is only ever text.** Once a label or a value is escaped and quoted, it's one whole
-  DOT identifier that reads back as what you wrote, with symbols for control characters. A field's
-  text can't add a field or a port, and a record's label can't get out of its quotes.
+  DOT identifier. Wherever Graphviz reads backslash escapes, it reads back as what you wrote, with
+  symbols for ASCII's control characters. A field's text can't add a field or a port, and a
+  record's label can't get out of its quotes.
 - **No call panics or runs forever,** unless memory runs out. That leaves out hashing and comparing
   your own nodes.
 
@@ -117,12 +124,13 @@ The proofs stop at the picture, the factored styles and each escaped text. These
 - How a record's fields are laid out in rows, that each gets its own port there, and that the spaces
   in a field are kept.
 - A box's colors and line style, the diagram's title and style, and which values become defaults.
-- Which `Problem` a refusal gives, and which records and styles are accepted.
+- Which `Problem` a refusal gives, and which records are accepted.
 
 The tests read the text back and compare it with a plain model, on generated diagrams, hostile texts
-and records of 300 fields. test/large.stet writes 200,000 nodes and 600,000 edges, which takes about
-a second and 750 MB, and checks their identifiers, frames, ends and counts.
+and records of 300 fields. They compare how a box and its cluster's frame would be painted, for each
+mix of colors. test/large.stet writes 200,000 nodes and 600,000 edges, which takes about a second
+and 750 MB, and checks their identifiers, frames, ends and counts.
 
-The tests' DOT reader, and the one that the proofs use in core/reading.stet, are both written from
-Graphviz's rules. The output hasn't yet been run through Graphviz itself, so they could share a
-mistake with the writer.
+The tests' DOT reader and rules for painting, and the reader that the proofs use in
+core/reading.stet, are all written from Graphviz's rules. The output hasn't yet been run through
+Graphviz itself, so they could share a mistake with the writer.

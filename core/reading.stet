@@ -8,7 +8,8 @@ pub spec fn shown(char: Int) -> Int {
 }
 
 // The text that an attribute's value stands for, if it has only the escapes \\ and \n, and no
-// control characters. In text that's drawn, each & also has to begin &amp;.
+// control characters. In text that's drawn, each & also has to begin &amp;. This doesn't describe
+// an attribute such as image or fontname, in which Graphviz reads no escapes.
 pub spec fn text_of(value: [Int], is_drawn: Bool) -> [Int]? {
   reader = read_value(value, is_drawn)
   if reader.place is :plain { reader.text } else { none }

@@ -156,6 +156,7 @@ pub fn shown(label: Str) -> Text {
 }
 
 // Returns the text of a value that isn't drawn, such as a URL, in which an entity means nothing.
+// It undoes the escapes, though Graphviz leaves them in a font's name or a path.
 pub fn used(value: Str) -> Text { shown(value.replace("&", "&amp;")) }
 
 // A part of a record. Each group is set across the direction of the one that it's in.
