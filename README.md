@@ -68,7 +68,8 @@ other shape.
 
 Labels and values are plain text, with `"\n"` for a new line. Graphviz's own escapes, such as `\N`
 and `\l`, and HTML are shown as they're written. For that, each backslash is doubled. Graphviz only
-undoes it in text such as labels and links, so write a path, as in `image`, with `/`.
+undoes it in text such as labels and links, so write a path, as in `image`, with `/`. A backslash
+in a tooltip may not show as written.
 
 A style applies to just the thing that it's given to, so a cluster's isn't inherited by what's
 inside it.
