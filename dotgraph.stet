@@ -5,6 +5,7 @@ pub module
 must not panic
 must terminate
 
+import ./core/focus
 import ./core/folding
 import ./core/graph
 import ./core/label as labels
@@ -13,6 +14,7 @@ import ./core/problem
 import ./core/style
 import ./core/writer
 
+pub type Direction = focus.Direction
 pub type Field = labels.Field
 pub type Problem = problem.Problem
 pub type Style = style.Style
@@ -172,7 +174,10 @@ pub fn Diagram.to_dot(self) -> Text {
   }
 
   // What's returned is the text of this diagram's picture, with nothing folded.
-  claim before picture.of(source, folded) { identical(source, @graph) and folded.is_empty() }
+  claim before picture.of(source, folded, kept) {
+    identical(source, @graph) and folded.is_empty() and kept.is_everything()
+  }
+
   claim before writer.write(drawn) { last picture.of returned made and identical(made, drawn) }
   claim last writer.write returned text and text == result
 
@@ -183,16 +188,34 @@ pub fn Diagram.to_dot(self) -> Text {
 // inside another, only the outer box is drawn. The diagram itself isn't changed.
 pub fn Diagram.to_folded_dot(self, clusters: [Text]) -> Text fails Problem {
   claim fails == clusters.any(name => not @cluster_names.has(name))
-  claim before picture.of(_, folded) {
+  claim before picture.of(_, folded, _) {
     every at, name in @cluster_names.keys() { folded.has(at + 1) == clusters.has(name) }
   }
 
   // What's returned is the text of this diagram's picture, with just those clusters folded.
-  claim before picture.of(source, _) { identical(source, @graph) }
+  claim before picture.of(source, _, kept) { identical(source, @graph) and kept.is_everything() }
   claim before writer.write(drawn) { last picture.of returned made and identical(made, drawn) }
   claim if succeeds { last writer.write returned text and text == result }
 
   writer.write(@draw(Set.of(clusters.map(name => @container(name)))))
+}
+
+// Returns the DOT text of just the nodes that are within some steps of the suspects. If there are
+// more than the limit, the nearest are kept. The diagram itself isn't changed.
+pub fn Diagram.to_focused_dot(
+  self,
+  suspects: [Node],
+  steps: Int,
+  direction: Direction = :both,
+  limit: Int? = none,
+) -> Text fails Problem {
+  if suspects.is_empty() { fail :no_suspects }
+  if steps < 0 { fail :negative_steps }
+  if limit is some(most) and most < 0 { fail :negative_limit }
+  starts = Set.of(suspects.map(node => @suspect(node)))
+
+  kept = focus.only(@graph, focus.nearest(@graph, starts, steps, direction, limit))
+  writer.write(picture.of(@graph, Set(), kept))
 }
 
 fn Diagram.draw(self, folded: Set<Size>) -> picture.Picture {
@@ -201,7 +224,7 @@ fn Diagram.draw(self, folded: Set<Size>) -> picture.Picture {
     @is_drawn(node, result) == not folding.is_hidden(@graph, folded, position)
   }
 
-  picture.of(@graph, folded)
+  picture.of(@graph, folded, focus.everything(@graph))
 }
 
 fn Diagram.container(self, inside: Str?) -> Size fails Problem {
@@ -209,6 +232,10 @@ fn Diagram.container(self, inside: Str?) -> Size fails Problem {
 
   name = inside else return graph.root
   1 + (@cluster_names.position(name) else fail :unknown_cluster(name))
+}
+
+fn Diagram.suspect(self, node: Node) -> Size fails Problem {
+  @nodes.position(node) else fail :unknown_suspect
 }
 
 // Adds a node, and returns its position.

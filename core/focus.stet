@@ -1,8 +1,44 @@
-// Chooses the nodes that a focused view keeps, which are those nearest to its suspects.
-import ./graph { Graph }
+// Chooses what a focused view keeps: the nodes nearest to its suspects, and the clusters around
+// them.
+import ./graph { Graph, root }
 
 // Which way a step may go along an edge. Outward is the way that the edge was added.
 pub type Direction = outward | inward | both
+
+// Whether each node and each cluster of a graph is kept.
+pub data Kept { nodes: List<Bool>, clusters: List<Bool> }
+
+// What the whole picture keeps, which includes the clusters that have no nodes.
+pub fn everything(graph: Graph) -> Kept {
+  Kept {
+    nodes: List.filled(graph.nodes.size, true),
+    clusters: List.filled(graph.clusters.size, true),
+  }
+}
+
+// Keeps these nodes, and just the clusters that hold one of them.
+pub fn only(graph: Graph, take nodes: List<Bool>) -> Kept {
+  proved require nodes.size == graph.nodes.size
+
+  Kept { clusters: holders(graph, nodes), nodes }
+}
+
+// Returns whether each cluster holds any of the marked nodes, at any depth. The root always counts.
+fn holders(graph: Graph, marked: [Bool]) -> List<Bool> {
+  proved require marked.size == graph.nodes.size
+
+  var holds = List.filled(graph.clusters.size, false)
+  holds[root] = true
+  for position, node in graph.nodes {
+    if marked[position] { holds[node.cluster] = true }
+  }
+
+  for position, cluster in reverse graph.clusters {
+    if holds[position] { holds[cluster.parent] = true }
+  }
+
+  holds
+}
 
 // Returns whether each node is kept. The suspects always are, even if they exceed the limit.
 pub fn nearest(
@@ -62,3 +98,16 @@ fn distances(next: [List<Size>], suspects: Set<Size>, steps: Int) -> List<Int?> 
 
   found
 }
+
+// The rest is only for the claims.
+
+// It's about this graph, and whatever it keeps is in a cluster that it keeps too.
+pub spec fn Kept.suits(self, graph: Graph) -> Bool {
+  @nodes.size == graph.nodes.size
+    and @clusters.size == graph.clusters.size
+    and @clusters[root]
+    and (every at, node in graph.nodes { not @nodes[at] or @clusters[node.cluster] })
+    and every at, cluster in graph.clusters { not @clusters[at] or @clusters[cluster.parent] }
+}
+
+pub spec fn Kept.is_everything(self) -> Bool { not @nodes.has(false) and not @clusters.has(false) }

@@ -1,5 +1,5 @@
 // Works out what's hidden, and where each edge goes, when some clusters are folded into boxes. A
-// box is known by the position of its cluster.
+// box is known by the position of its cluster. An edge only takes part if both its nodes are kept.
 import ./graph { Cluster, End, Graph, root }
 
 // Where an end of an edge is drawn.
@@ -18,26 +18,29 @@ pub data Folding {
 // its route, so that parallel edges between visible nodes are still drawn separately.
 type Route = untouched(position: Size, from: End, to: End) | rerouted(Anchor, Anchor) | inside(Size)
 
-pub fn fold(graph: Graph, chosen: Set<Size>) -> Folding {
+pub fn fold(graph: Graph, chosen: Set<Size>, kept: [Bool]) -> Folding {
+  proved require kept.size == graph.nodes.size
   claim are_boxes(graph.clusters, chosen, result.boxes)
   claim every at in 0..graph.clusters.size { fits_in(graph.clusters, result.boxes, at) }
 
-  // Each box counts just the edges that have both ends in it.
+  // Each box counts just the kept edges that have both ends in it.
   claim result.inner_edges.size == graph.clusters.size
   claim every box, count in result.inner_edges {
-    count == range_list(0, graph.edges.size).count(at => hider(graph, result.boxes, at) == box)
+    count == edges_in(graph, kept, result.boxes, box, graph.edges.size)
   }
 
-  // Every other edge is in a line, and that line is drawn between the right places.
+  // Every other kept edge is in a line, and that line is drawn between the right places.
   claim every at in 0..graph.edges.size {
-    hider(graph, result.boxes, at) is not none
+    not is_kept(graph, kept, at)
+      or hider(graph, result.boxes, at) is not none
       or any line in result.lines { line.originals.has(at) }
   }
 
-  claim every line in result.lines { is_faithful(graph, result.boxes, line) }
+  claim every line in result.lines { is_faithful(graph, kept, result.boxes, line) }
 
   // So if the total is right too, no edge is counted twice.
-  claim result.lines.sum(line => line.originals.size) + result.inner_edges.sum() == graph.edges.size
+  claim result.lines.sum(line => line.originals.size) + result.inner_edges.sum()
+    == kept_edges(graph, kept, graph.edges.size)
 
   // Rerouted edges with the same ends are combined, so only untouched ones can be drawn in
   // parallel.
@@ -46,14 +49,14 @@ pub fn fold(graph: Graph, chosen: Set<Size>) -> Folding {
   }
 
   boxes = find_boxes(graph.clusters, chosen)
-  routes = group_edges(graph, boxes)
+  routes = group_edges(graph, boxes, kept)
   var inner_edges = List.filled(graph.clusters.size, 0), lines = List<Line>()
   spec groups = routes.entry_list()
   for done in 0..routes.size {
     invariant inner_edges.size == graph.clusters.size
     invariant lines.sum(line => line.originals.size) + inner_edges.sum()
       == groups[..done].sum(group => group.value.size)
-    invariant every line in lines { is_faithful(graph, boxes, line) }
+    invariant every line in lines { is_faithful(graph, kept, boxes, line) }
     invariant every box: Size {
       if box < inner_edges.size {
         inner_edges[box]
@@ -90,34 +93,40 @@ pub fn fold(graph: Graph, chosen: Set<Size>) -> Folding {
   Folding { boxes, inner_edges, lines }
 }
 
-// Returns the positions of the edges that take each route.
-fn group_edges(graph: Graph, boxes: [Size?]) -> Map<Route, List<Size>> {
-  proved require boxes.size == graph.clusters.size
-  claim result.entry_list().sum(group => group.value.size) == graph.edges.size
+// Returns the positions of the kept edges that take each route.
+fn group_edges(graph: Graph, boxes: [Size?], kept: [Bool]) -> Map<Route, List<Size>> {
+  proved require boxes.size == graph.clusters.size, kept.size == graph.nodes.size
+  claim result.entry_list().sum(group => group.value.size)
+    == kept_edges(graph, kept, graph.edges.size)
   claim every route, originals in result {
     originals.size > 0
       and (originals.size == 1 or route is not :untouched(_, _, _))
-      and every at in originals { at < graph.edges.size and takes(graph, boxes, at, route) }
+      and every at in originals { is_kept(graph, kept, at) and takes(graph, boxes, at, route) }
   }
 
   claim every at in 0..graph.edges.size {
-    result.get(route_of(graph, boxes, at)) is some(originals) and originals.has(at)
+    if is_kept(graph, kept, at) {
+      result.get(route_of(graph, boxes, at)) is some(originals) and originals.has(at)
+    }
   }
 
   claim every box: Size {
-    (result.get(:inside(box))?.size else 0)
-      == range_list(0, graph.edges.size).count(at => hider(graph, boxes, at) == box)
+    (result.get(:inside(box))?.size else 0) == edges_in(graph, kept, boxes, box, graph.edges.size)
   }
 
   var routes = Map<Route, List<Size>>()
-  for position in 0..graph.edges.size {
-    invariant routes.entry_list().sum(group => group.value.size) == position
+  for position, edge in graph.edges {
+    invariant routes.entry_list().sum(group => group.value.size)
+      == kept_edges(graph, kept, position)
     invariant every route, originals in routes {
       originals.size > 0
         and (originals.size == 1 or route is not :untouched(_, _, _))
-        and every at in originals { at < position and takes(graph, boxes, at, route) }
+        and every at in originals {
+          at < position and is_kept(graph, kept, at) and takes(graph, boxes, at, route)
+        }
     }
 
+    if not (kept[edge.from.node] and kept[edge.to.node]) { continue }
     routes.get_or_insert(route_of(graph, boxes, position), []).push(position)
   }
 
@@ -209,6 +218,22 @@ spec fn hider(graph: Graph, boxes: [Size?], position: Int) -> Size? {
   if box == box_around(graph, boxes, edge.to.node) { box } else { none }
 }
 
+// Whether there's an edge at this position, and both its nodes are kept.
+pub spec fn is_kept(graph: Graph, kept: [Bool], position: Int) -> Bool {
+  graph.edges.get(position) is some(edge)
+    and kept.get(edge.from.node) == true
+    and kept.get(edge.to.node) == true
+}
+
+// These two only count the edges before `end`.
+pub spec fn kept_edges(graph: Graph, kept: [Bool], end: Int) -> Int {
+  range_list(0, end).count(at => is_kept(graph, kept, at))
+}
+
+spec fn edges_in(graph: Graph, kept: [Bool], boxes: [Size?], box: Int, end: Int) -> Int {
+  range_list(0, end).count(at => is_kept(graph, kept, at) and hider(graph, boxes, at) == box)
+}
+
 // An end stays exactly where it was, unless its node is hidden. Then it's at that node's box.
 pub spec fn shows_end(graph: Graph, boxes: [Size?], anchor: Anchor, end: End) -> Bool {
   match anchor {
@@ -217,12 +242,13 @@ pub spec fn shows_end(graph: Graph, boxes: [Size?], anchor: Anchor, end: End) ->
   }
 }
 
-// The line stands for real edges that no box counts, and for just one if it touches no box.
-spec fn is_faithful(graph: Graph, boxes: [Size?], line: Line) -> Bool {
+// The line stands for kept edges that no box counts, and for just one if it touches no box.
+spec fn is_faithful(graph: Graph, kept: [Bool], boxes: [Size?], line: Line) -> Bool {
   line.originals.size > 0
     and (line.originals.size == 1 or line.from is :box(_) or line.to is :box(_))
     and every at in line.originals {
       at < graph.edges.size
+        and is_kept(graph, kept, at)
         and hider(graph, boxes, at) is none
         and shows_end(graph, boxes, line.from, graph.edges[at].from)
         and shows_end(graph, boxes, line.to, graph.edges[at].to)

@@ -19,6 +19,8 @@ fn sample(edges: [(Size, Size)]) -> Graph {
   graph
 }
 
+const all_kept: List<Bool> = [true, true, true, true]
+
 fn at(node: Size) -> End { End { node, point: none } }
 
 test "the outermost chosen cluster hides all that's in it" {
@@ -28,7 +30,8 @@ test "the outermost chosen cluster hides all that's in it" {
 }
 
 test "rerouted edges are combined for each direction, and untouched ones stay apart" {
-  folding = fold(sample([(0, 1), (0, 3), (2, 0), (0, 2), (0, 3), (1, 2), (2, 2)]), Set.of([1]))
+  folding =
+    fold(sample([(0, 1), (0, 3), (2, 0), (0, 2), (0, 3), (1, 2), (2, 2)]), Set.of([1]), all_kept)
   expect folding.inner_edges == [0, 2, 0, 0]
   expect folding.lines == [
     Line { from: :node(at(0)), to: :box(1), originals: [0, 3] },
@@ -39,7 +42,13 @@ test "rerouted edges are combined for each direction, and untouched ones stay ap
 }
 
 test "edges between two boxes are combined" {
-  folding = fold(sample([(1, 3), (2, 3)]), Set.of([1, 3]))
+  folding = fold(sample([(1, 3), (2, 3)]), Set.of([1, 3]), all_kept)
   expect folding.inner_edges == [0, 0, 0, 0]
   expect folding.lines == [Line { from: :box(1), to: :box(3), originals: [0, 1] }]
+}
+
+test "an edge to or from a left-out node is neither drawn nor counted in a box" {
+  folding = fold(sample([(0, 2), (0, 1), (2, 1), (1, 1)]), Set.of([1]), [true, true, false, true])
+  expect folding.inner_edges == [0, 1, 0, 0]
+  expect folding.lines == [Line { from: :node(at(0)), to: :box(1), originals: [1] }]
 }

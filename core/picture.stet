@@ -1,5 +1,7 @@
-// What there is to draw of a graph once its chosen clusters are folded, with labels and styles.
+// What there is to draw of the kept part of a graph once its chosen clusters are folded, with
+// labels and styles.
 import ./box_style { box_style, has_look_of }
+import ./focus { Kept }
 import ./folding { Anchor, Folding, Line, box_around, fits_in, fold, shows_end }
 import ./graph { Cluster, Edge, End, Graph, Node, box_id, node_id, root }
 import ./style { Attributes }
@@ -24,12 +26,16 @@ pub type Picture {
   // Each shape is inside a frame that's drawn, or at the top level.
   claim every shape in @shapes { @is_open.get(shape.node.cluster) == true }
 
-pub fn of(graph: Graph, folded: Set<Size>) -> Picture {
-  spec wanted = fold(graph, folded)
+pub fn of(graph: Graph, folded: Set<Size>, kept: Kept) -> Picture {
+  proved require kept.suits(graph)
+  spec wanted = fold(graph, folded, kept.nodes)
 
   claim identical(result.clusters, graph.clusters) and result.is_open.size == graph.clusters.size
-  claim every cluster, is_open in result.is_open { is_open == (wanted.boxes[cluster] is none) }
-  claim are_shapes_of(graph, wanted, result.shapes)
+  claim every cluster, is_open in result.is_open {
+    is_open == (kept.clusters[cluster] and wanted.boxes[cluster] is none)
+  }
+
+  claim are_shapes_of(graph, kept, wanted, result.shapes)
 
   // Graphviz would merge two shapes that had the same identifier.
   claim every later, shape in result.shapes {
@@ -37,7 +43,8 @@ pub fn of(graph: Graph, folded: Set<Size>) -> Picture {
   }
 
   claim every node in 0..graph.nodes.size {
-    has_id(result.shapes, node_id(node)) == (box_around(graph, wanted.boxes, node) is none)
+    has_id(result.shapes, node_id(node))
+      == (kept.nodes[node] and box_around(graph, wanted.boxes, node) is none)
   }
 
   claim result.arrows.size == wanted.lines.size
@@ -48,57 +55,60 @@ pub fn of(graph: Graph, folded: Set<Size>) -> Picture {
     has_id(result.shapes, shape_id(arrow.from)) and has_id(result.shapes, shape_id(arrow.to))
   }
 
-  folding = fold(graph, folded)
-  drawn = shapes(graph, folding)
+  folding = fold(graph, folded, kept.nodes)
+  drawn = shapes(graph, kept, folding)
 
   // A line's ends show those of its first edge, and so each is a visible node or a drawn box.
   prove every line in folding.lines {
     has_id(drawn, shape_id(line.from)) and has_id(drawn, shape_id(line.to))
   } by {
     spec edge = graph.edges[line.originals[0]]
-    end_is_drawn(graph, folding, drawn, line.from, edge.from)
-    end_is_drawn(graph, folding, drawn, line.to, edge.to)
+    end_is_drawn(graph, kept, folding, drawn, line.from, edge.from)
+    end_is_drawn(graph, kept, folding, drawn, line.to, edge.to)
   }
 
   Picture {
     clusters: graph.clusters,
-    is_open: folding.boxes.map(box => box is none),
+    is_open: List.filled_by(
+      graph.clusters.size,
+      at => kept.clusters[at] and folding.boxes[at] is none,
+    ),
     shapes: drawn,
     arrows: folding.lines.map(line => arrow(graph.edges, line)),
     is_sideways: graph.is_sideways(),
   }
 }
 
-fn shapes(graph: Graph, folding: Folding) -> List<Shape> {
-  proved require folding.boxes.size == graph.clusters.size
+fn shapes(graph: Graph, kept: Kept, folding: Folding) -> List<Shape> {
+  proved require kept.suits(graph), folding.boxes.size == graph.clusters.size
   proved require folding.inner_edges.size == graph.clusters.size
   proved require every at in 0..graph.clusters.size { fits_in(graph.clusters, folding.boxes, at) }
-  claim are_shapes_of(graph, folding, result)
+  claim are_shapes_of(graph, kept, folding, result)
 
   var drawn = List<Shape>(), inner_nodes = List.filled(graph.clusters.size, 0)
   for position, node in graph.nodes {
     invariant every box, count in inner_nodes { count == nodes_in(graph, folding, box, position) }
-    invariant drawn.size == visible_nodes(graph, folding, position).size
-    invariant every at, done in visible_nodes(graph, folding, position) {
+    invariant drawn.size == visible_nodes(graph, kept, folding, position).size
+    invariant every at, done in visible_nodes(graph, kept, folding, position) {
       shows_node(drawn[at], graph, done)
     }
 
     if folding.boxes[node.cluster] is some(box) {
       inner_nodes[box] += 1
-    } else {
+    } else if kept.nodes[position] {
       drawn.push(Shape { id: node_id(position), node })
     }
   }
 
   spec nodes = drawn
   for position, cluster in graph.clusters {
-    invariant drawn.size == nodes.size + drawn_boxes(folding, position).size
+    invariant drawn.size == nodes.size + drawn_boxes(kept, folding, position).size
     invariant every at, node in nodes { identical(drawn[at], node) }
-    invariant every at, done in drawn_boxes(folding, position) {
+    invariant every at, done in drawn_boxes(kept, folding, position) {
       shows_box(drawn[nodes.size + at], graph, folding, done)
     }
 
-    if folding.boxes[position] != position { continue }
+    if folding.boxes[position] != position or not kept.clusters[position] { continue }
     node = box_node(cluster, inner_nodes[position], folding.inner_edges[position])
     drawn.push(Shape { id: box_id(position), node })
   }
@@ -158,23 +168,29 @@ spec fn has_id(shapes: [Shape], id: [u8]) -> Bool {
   any shape in shapes { shape.id == id }
 }
 
-// There's one shape for each node that no box hides, then one for each box, and there are no
-// others.
-spec fn are_shapes_of(graph: Graph, folding: Folding, shapes: [Shape]) -> Bool {
-  nodes = visible_nodes(graph, folding, graph.nodes.size)
-  boxes = drawn_boxes(folding, graph.clusters.size)
+// There's one shape for each kept node that no box hides, then one for each kept box, and there are
+// no others.
+spec fn are_shapes_of(graph: Graph, kept: Kept, folding: Folding, shapes: [Shape]) -> Bool {
+  nodes = visible_nodes(graph, kept, folding, graph.nodes.size)
+  boxes = drawn_boxes(kept, folding, graph.clusters.size)
   shapes.size == nodes.size + boxes.size
     and (every at, node in nodes { shows_node(shapes[at], graph, node) })
     and every at, box in boxes { shows_box(shapes[nodes.size + at], graph, folding, box) }
 }
 
 // These three only look at the positions before `end`.
-spec fn visible_nodes(graph: Graph, folding: Folding, end: Int) -> [Int] {
-  range_list(0, end).filter(node => box_around(graph, folding.boxes, node) is none)
+spec fn visible_nodes(graph: Graph, kept: Kept, folding: Folding, end: Int) -> [Int] {
+  range_list(0, end).filter(node => {
+    kept.nodes.get(node) == true and box_around(graph, folding.boxes, node) is none
+  })
 }
 
-spec fn drawn_boxes(folding: Folding, end: Int) -> [Int] {
-  range_list(0, end).filter(cluster => folding.boxes.get(cluster) is some(box) and box == cluster)
+spec fn drawn_boxes(kept: Kept, folding: Folding, end: Int) -> [Int] {
+  range_list(0, end).filter(cluster => {
+    kept.clusters.get(cluster) == true
+      and folding.boxes.get(cluster) is some(box)
+      and box == cluster
+  })
 }
 
 spec fn nodes_in(graph: Graph, folding: Folding, box: Int, end: Int) -> Int {
@@ -239,9 +255,17 @@ spec fn counted(count: Int, noun: [u8]) -> [u8] {
   decimal_with_commas(count) + " " + noun + if count == 1 { "" } else { "s" }
 }
 
-proof fn end_is_drawn(graph: Graph, folding: Folding, shapes: [Shape], anchor: Anchor, end: End) {
-  require are_shapes_of(graph, folding, shapes)
+proof fn end_is_drawn(
+  graph: Graph,
+  kept: Kept,
+  folding: Folding,
+  shapes: [Shape],
+  anchor: Anchor,
+  end: End,
+) {
+  require are_shapes_of(graph, kept, folding, shapes)
   require every at in 0..graph.clusters.size { fits_in(graph.clusters, folding.boxes, at) }
+  require kept.suits(graph), kept.nodes.get(end.node) == true
   require end.node < graph.nodes.size, shows_end(graph, folding.boxes, anchor, end)
   claim has_id(shapes, shape_id(anchor))
 

@@ -9,6 +9,10 @@ pub type Problem =
   | unknown_point(Text)
   | not_a_record_shape(Text)
   | reserved_attribute(Text)
+  | no_suspects
+  | unknown_suspect
+  | negative_steps
+  | negative_limit
 
 pub Problem is Shown {
   fn text(self) -> Text {
@@ -22,6 +26,10 @@ pub Problem is Shown {
       :unknown_point(name) => "the node has no attachment point named \"{name}\""
       :not_a_record_shape(shape) => "fields need the shape record or Mrecord, and not \"{shape}\""
       :reserved_attribute(name) => "a style can't set \"{name}\", which the diagram sets itself"
+      :no_suspects => "a view needs at least one suspect"
+      :unknown_suspect => "a suspect is a node that hasn't been added"
+      :negative_steps => "the number of steps can't be negative"
+      :negative_limit => "the limit on nodes can't be negative"
     }
   }
 }

@@ -1,0 +1,95 @@
+import dotgraph { Diagram, Field, Style }
+import ./reader { Drawing, read_dot, shown }
+
+fn service() -> Diagram<Text> {
+  var diagram = Diagram<Text>.new()
+  diagram.add_cluster("web")
+  diagram.add_cluster("data")
+  diagram.add_cluster("sql", inside: "data")
+  diagram.add_node("user", "user")
+  for name in ["api", "auth"] { diagram.add_node(name, name, inside: "web") }
+  diagram.add_node("cache", "cache", inside: "data")
+  for name in ["pg", "disk"] { diagram.add_node(name, name, inside: "sql") }
+  for name in ["log", "cron"] { diagram.add_node(name, name) }
+  edges: List<(Text, Text)> = [
+    ("user", "api"),
+    ("api", "auth"),
+    ("api", "cache"),
+    ("api", "pg"),
+    ("cron", "pg"),
+    ("cache", "pg"),
+    ("auth", "pg"),
+    ("pg", "disk"),
+    ("api", "log"),
+    ("auth", "log"),
+    ("pg", "log"),
+  ]
+
+  for (from, to) in edges { diagram.add_edge(from, to) }
+  diagram
+}
+
+fn Drawing.label(self, id: Str) -> Text { shown(@nodes[id].settings["label"]) }
+
+fn Drawing.labels(self) -> List<Text> { @nodes.keys().map(id => @label(id)).sorted() }
+
+fn Drawing.frames(self) -> List<Text> {
+  @subgraphs.values().filter_map(frame => frame.settings.get("label").map(shown)).sorted()
+}
+
+fn Drawing.edges(self) -> List<Text> {
+  @arrows.map(arrow => "{@label(arrow.from)} -> {@label(arrow.to)}")
+}
+
+test "a view has the nodes within its steps, their frames, and every edge between them" {
+  view = read_dot(service().to_focused_dot(["api"], 1, :outward))
+  expect view.labels() == ["api", "auth", "cache", "log", "pg"]
+  expect view.frames() == ["data", "sql", "web"]
+  expect view.edges() == [
+    "api -> auth", "api -> cache", "api -> pg", "cache -> pg",
+    "auth -> pg", "api -> log", "auth -> log", "pg -> log",
+  ]
+}
+
+test "a suspect by itself keeps its identifier and its clusters" {
+  expect service().to_focused_dot(["pg"], 0).lines() == [
+    `digraph {`,
+    `  subgraph cluster_2 {`,
+    `    subgraph cluster_3 {`,
+    `      n4 [label=pg];`,
+    `      graph [label=sql];`,
+    `    }`,
+    `    graph [label=data];`,
+    `  }`,
+    `}`,
+  ]
+}
+
+test "a tie at the limit goes to the nodes added first" {
+  view = read_dot(service().to_focused_dot(["disk"], 9, :inward, limit: 4))
+  expect view.labels() == ["api", "auth", "disk", "pg"]
+  expect view.edges() == ["api -> auth", "api -> pg", "auth -> pg", "pg -> disk"]
+}
+
+test "suspects are kept beyond the limit, and repeating one changes nothing" {
+  dot = service().to_focused_dot(["user", "disk", "user"], 3, limit: 1)
+  expect dot == service().to_focused_dot(["disk", "user"], 3, limit: 1)
+  view = read_dot(dot)
+  expect view.labels() == ["disk", "user"] and view.frames() == ["data", "sql"]
+  expect view.edges() == []
+}
+
+test "a view has no frame for an empty cluster, though the whole picture does" {
+  var diagram = service()
+  diagram.add_cluster("void", inside: "web")
+  expect diagram.to_focused_dot(["api"], 9) == service().to_dot()
+  expect diagram.to_dot().contains("void")
+}
+
+test "a view that makes no sense is refused" {
+  diagram = service()
+  expect diagram.to_focused_dot([], 1) fails :no_suspects
+  expect diagram.to_focused_dot(["api", "ghost"], 1) fails :unknown_suspect
+  expect diagram.to_focused_dot(["api"], -1) fails :negative_steps
+  expect diagram.to_focused_dot(["api"], 1, limit: -1) fails :negative_limit
+}
