@@ -201,21 +201,24 @@ pub fn Diagram.to_folded_dot(self, clusters: [Text]) -> Text fails Problem {
 }
 
 // Returns the DOT text of just the nodes that are within some steps of the suspects. If there are
-// more than the limit, the nearest are kept. The diagram itself isn't changed.
+// more than the limit, the nearest are kept. The named clusters are folded, apart from those that
+// hold a suspect. The diagram itself isn't changed.
 pub fn Diagram.to_focused_dot(
   self,
   suspects: [Node],
   steps: Int,
   direction: Direction = :both,
   limit: Int? = none,
+  folded: [Text] = [],
 ) -> Text fails Problem {
   if suspects.is_empty() { fail :no_suspects }
   if steps < 0 { fail :negative_steps }
   if limit is some(most) and most < 0 { fail :negative_limit }
   starts = Set.of(suspects.map(node => @suspect(node)))
+  named = Set.of(folded.map(name => @container(name)))
 
   kept = focus.only(@graph, focus.nearest(@graph, starts, steps, direction, limit))
-  writer.write(picture.of(@graph, Set(), kept))
+  writer.write(picture.of(@graph, focus.foldable(@graph, named, starts), kept))
 }
 
 fn Diagram.draw(self, folded: Set<Size>) -> picture.Picture {

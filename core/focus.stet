@@ -23,6 +23,14 @@ pub fn only(graph: Graph, take nodes: List<Bool>) -> Kept {
   Kept { clusters: holders(graph, nodes), nodes }
 }
 
+// Returns those of the named clusters that do fold. One that holds a suspect stays open.
+pub fn foldable(graph: Graph, named: Set<Size>, suspects: Set<Size>) -> Set<Size> {
+  proved require every cluster in named { cluster < graph.clusters.size }
+
+  holds_suspect = holders(graph, List.filled_by(graph.nodes.size, node => suspects.has(node)))
+  named.filter(cluster => not holds_suspect[cluster])
+}
+
 // Returns whether each cluster holds any of the marked nodes, at any depth. The root always counts.
 fn holders(graph: Graph, marked: [Bool]) -> List<Bool> {
   proved require marked.size == graph.nodes.size

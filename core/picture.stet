@@ -85,9 +85,14 @@ fn shapes(graph: Graph, kept: Kept, folding: Folding) -> List<Shape> {
   proved require every at in 0..graph.clusters.size { fits_in(graph.clusters, folding.boxes, at) }
   claim are_shapes_of(graph, kept, folding, result)
 
-  var drawn = List<Shape>(), inner_nodes = List.filled(graph.clusters.size, 0)
+  var drawn = List<Shape>()
+  var inner_nodes = List.filled(graph.clusters.size, 0), kept_nodes = copy inner_nodes
   for position, node in graph.nodes {
     invariant every box, count in inner_nodes { count == nodes_in(graph, folding, box, position) }
+    invariant every box, count in kept_nodes {
+      count == kept_in(graph, kept, folding, box, position)
+    }
+
     invariant drawn.size == visible_nodes(graph, kept, folding, position).size
     invariant every at, done in visible_nodes(graph, kept, folding, position) {
       shows_node(drawn[at], graph, done)
@@ -95,6 +100,7 @@ fn shapes(graph: Graph, kept: Kept, folding: Folding) -> List<Shape> {
 
     if folding.boxes[node.cluster] is some(box) {
       inner_nodes[box] += 1
+      if kept.nodes[position] { kept_nodes[box] += 1 }
     } else if kept.nodes[position] {
       drawn.push(Shape { id: node_id(position), node })
     }
@@ -105,21 +111,23 @@ fn shapes(graph: Graph, kept: Kept, folding: Folding) -> List<Shape> {
     invariant drawn.size == nodes.size + drawn_boxes(kept, folding, position).size
     invariant every at, node in nodes { identical(drawn[at], node) }
     invariant every at, done in drawn_boxes(kept, folding, position) {
-      shows_box(drawn[nodes.size + at], graph, folding, done)
+      shows_box(drawn[nodes.size + at], graph, kept, folding, done)
     }
 
     if folding.boxes[position] != position or not kept.clusters[position] { continue }
-    node = box_node(cluster, inner_nodes[position], folding.inner_edges[position])
+    node =
+      box_node(cluster, kept_nodes[position], inner_nodes[position], folding.inner_edges[position])
     drawn.push(Shape { id: box_id(position), node })
   }
 
   drawn
 }
 
-fn box_node(cluster: Cluster, nodes: Int, edges: Int) -> Node {
-  claim is_box_node(result, cluster, nodes, edges)
+fn box_node(cluster: Cluster, kept: Int, nodes: Int, edges: Int) -> Node {
+  claim is_box_node(result, cluster, kept, nodes, edges)
 
-  counts = "{nodes.with_noun("node")}, {edges.with_noun("edge")}"
+  part = if kept < nodes { "{kept.with_commas()} of " } else { "" }
+  counts = "{part}{nodes.with_noun("node")}, {edges.with_noun("edge")}"
   Node {
     label: :text(if cluster.label.is_empty() { counts } else { "{cluster.label}\n{counts}" }),
     style: box_style(cluster.style),
@@ -175,10 +183,12 @@ spec fn are_shapes_of(graph: Graph, kept: Kept, folding: Folding, shapes: [Shape
   boxes = drawn_boxes(kept, folding, graph.clusters.size)
   shapes.size == nodes.size + boxes.size
     and (every at, node in nodes { shows_node(shapes[at], graph, node) })
-    and every at, box in boxes { shows_box(shapes[nodes.size + at], graph, folding, box) }
+    and every at, box in boxes {
+      shows_box(shapes[nodes.size + at], graph, kept, folding, box)
+    }
 }
 
-// These three only look at the positions before `end`.
+// These four only look at the positions before `end`.
 spec fn visible_nodes(graph: Graph, kept: Kept, folding: Folding, end: Int) -> [Int] {
   range_list(0, end).filter(node => {
     kept.nodes.get(node) == true and box_around(graph, folding.boxes, node) is none
@@ -197,26 +207,34 @@ spec fn nodes_in(graph: Graph, folding: Folding, box: Int, end: Int) -> Int {
   range_list(0, end).count(node => box_around(graph, folding.boxes, node) == box)
 }
 
+spec fn kept_in(graph: Graph, kept: Kept, folding: Folding, box: Int, end: Int) -> Int {
+  range_list(0, end).count(node => {
+    kept.nodes.get(node) == true and box_around(graph, folding.boxes, node) == box
+  })
+}
+
 spec fn shows_node(shape: Shape, graph: Graph, node: Int) -> Bool {
   0 <= node < graph.nodes.size
     and shape.id == "n" + signed_decimal(node)
     and identical(shape.node, graph.nodes[node])
 }
 
-spec fn shows_box(shape: Shape, graph: Graph, folding: Folding, box: Int) -> Bool {
+spec fn shows_box(shape: Shape, graph: Graph, kept: Kept, folding: Folding, box: Int) -> Bool {
+  kept_nodes = kept_in(graph, kept, folding, box, graph.nodes.size)
   nodes = nodes_in(graph, folding, box, graph.nodes.size)
   0 <= box < min(graph.clusters.size, folding.inner_edges.size)
     and shape.id == "folded_" + signed_decimal(box)
-    and is_box_node(shape.node, graph.clusters[box], nodes, folding.inner_edges[box])
+    and is_box_node(shape.node, graph.clusters[box], kept_nodes, nodes, folding.inner_edges[box])
 }
 
-// The box is where its cluster was, and shows its label above the two counts.
-spec fn is_box_node(box: Node, cluster: Cluster, nodes: Int, edges: Int) -> Bool {
+// The box is where its cluster was, and shows its label above the counts.
+spec fn is_box_node(box: Node, cluster: Cluster, kept: Int, nodes: Int, edges: Int) -> Bool {
   heading = if cluster.label.is_empty() { "".bytes } else { cluster.label.bytes + "\n" }
+  part = if kept < nodes { decimal_with_commas(kept) + " of " } else { "".bytes }
   box.cluster == cluster.parent
     and has_look_of(box.style, cluster.style)
     and box.label is :text(text)
-    and text == heading + counted(nodes, "node") + ", " + counted(edges, "edge")
+    and text == heading + part + counted(nodes, "node") + ", " + counted(edges, "edge")
 }
 
 pub spec fn shape_id(anchor: Anchor) -> [u8] {

@@ -71,6 +71,34 @@ test "a tie at the limit goes to the nodes added first" {
   expect view.edges() == ["api -> auth", "api -> pg", "auth -> pg", "pg -> disk"]
 }
 
+test "a box counts only its kept nodes, and the edges between them" {
+  view = read_dot(service().to_focused_dot(["user"], 2, :outward, folded: ["data"]))
+  box = "data\n2 of 3 nodes, 1 edge"
+  expect view.labels() == ["api", "auth", box, "log", "user"] and view.frames() == ["web"]
+  expect view.edges() == [
+    "user -> api",
+    "api -> auth",
+    "api -> {box}",
+    "auth -> {box}",
+    "api -> log",
+    "auth -> log",
+    "{box} -> log",
+  ]
+
+  expect view.arrows.filter_map(arrow => arrow.settings.get("label")) == ["2 edges"]
+  expect view.arrows[2].settings["label"] == "2 edges"
+}
+
+test "a cluster that holds a suspect stays open, and one inside it still folds" {
+  dot = service().to_focused_dot(["cache"], 1_000_000_000, :both, folded: ["data", "sql"])
+  expect dot == service().to_folded_dot(["sql"]) and dot.contains(`sql\n2 nodes, 1 edge`)
+  expect service().to_focused_dot(["disk"], 9, folded: ["data", "sql"]) == service().to_dot()
+}
+
+test "a folded cluster with no kept node has no box" {
+  expect service().to_focused_dot(["pg"], 0, folded: ["web"]) == service().to_focused_dot(["pg"], 0)
+}
+
 test "suspects are kept beyond the limit, and repeating one changes nothing" {
   dot = service().to_focused_dot(["user", "disk", "user"], 3, limit: 1)
   expect dot == service().to_focused_dot(["disk", "user"], 3, limit: 1)
@@ -79,10 +107,11 @@ test "suspects are kept beyond the limit, and repeating one changes nothing" {
   expect view.edges() == []
 }
 
-test "a view has no frame for an empty cluster, though the whole picture does" {
+test "a view has no frame or box for an empty cluster, though the whole picture does" {
   var diagram = service()
   diagram.add_cluster("void", inside: "web")
   expect diagram.to_focused_dot(["api"], 9) == service().to_dot()
+  expect diagram.to_focused_dot(["api"], 9, folded: ["void"]) == service().to_dot()
   expect diagram.to_dot().contains("void")
 }
 
@@ -90,6 +119,7 @@ test "a view that makes no sense is refused" {
   diagram = service()
   expect diagram.to_focused_dot([], 1) fails :no_suspects
   expect diagram.to_focused_dot(["api", "ghost"], 1) fails :unknown_suspect
+  expect diagram.to_focused_dot(["api"], 1, folded: ["nowhere"]) fails :unknown_cluster("nowhere")
   expect diagram.to_focused_dot(["api"], -1) fails :negative_steps
   expect diagram.to_focused_dot(["api"], 1, limit: -1) fails :negative_limit
 }
