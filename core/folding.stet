@@ -163,7 +163,7 @@ fn route_of(graph: Graph, boxes: [Size?], position: Size) -> Route {
   }
 }
 
-fn anchor_of(graph: Graph, boxes: [Size?], end: End) -> Anchor {
+pub fn anchor_of(graph: Graph, boxes: [Size?], end: End) -> Anchor {
   proved require boxes.size == graph.clusters.size, end.node < graph.nodes.size
 
   if boxes[graph.nodes[end.node].cluster] is some(box) { :box(box) } else { :node(end) }

@@ -76,5 +76,9 @@ pub fn node_id(position: Size) -> Text { "n{position}" }
 
 pub fn box_id(cluster: Size) -> Text { "folded_{cluster}" }
 
+pub fn marker_id(position: Size) -> Text { "more_{position}" }
+
+pub const note_id = "not_shown"
+
 // Graphviz only draws a frame around a subgraph whose name begins with "cluster".
 pub fn cluster_id(position: Size) -> Text { "cluster_{position}" }

@@ -4,6 +4,7 @@ import ./box_style { box_style, has_look_of }
 import ./focus { Kept }
 import ./folding { Anchor, Folding, Line, box_around, fits_in, fold, shows_end }
 import ./graph { Cluster, Edge, End, Graph, Node, box_id, node_id, root }
+import ./omitted { Crossing, Omitted, count_omitted }
 import ./style { Attributes }
 
 // A node to draw, which is one of the graph's or the box of a folded cluster.
@@ -12,6 +13,9 @@ pub data Shape { id: Text, node: Node }
 // An edge to draw.
 pub data Arrow { from: Anchor, to: Anchor, label: Text, style: Attributes }
 
+// A text that stands for left-out nodes, and has one edge to or from something that's drawn.
+pub data Marker { crossing: Crossing, label: Text }
+
 pub type Picture {
   // All of the graph's, so that folding doesn't change an identifier.
   pub readonly clusters: List<Cluster>,
@@ -19,6 +23,8 @@ pub type Picture {
   pub readonly is_open: List<Bool>,
   pub readonly shapes: List<Shape>,
   pub readonly arrows: List<Arrow>,
+  pub readonly markers: List<Marker>,
+  pub readonly note: Text?,
   pub readonly is_sideways: Bool,
 }
   claim @clusters.size > 0 and @clusters[root].parent == root and @is_open.size == @clusters.size
@@ -57,6 +63,7 @@ pub fn of(graph: Graph, folded: Set<Size>, kept: Kept) -> Picture {
 
   folding = fold(graph, folded, kept.nodes)
   drawn = shapes(graph, kept, folding)
+  omitted = count_omitted(graph, folding.boxes, kept.nodes)
 
   // A line's ends show those of its first edge, and so each is a visible node or a drawn box.
   prove every line in folding.lines {
@@ -75,6 +82,8 @@ pub fn of(graph: Graph, folded: Set<Size>, kept: Kept) -> Picture {
     ),
     shapes: drawn,
     arrows: folding.lines.map(line => arrow(graph.edges, line)),
+    markers: omitted.crossings.map((crossing, edges) => marker(crossing, edges)),
+    note: note(omitted),
     is_sideways: graph.is_sideways(),
   }
 }
@@ -168,6 +177,15 @@ fn shared_style(style: Attributes, edges: [Edge], originals: [Size]) -> Attribut
   }
 
   shared
+}
+
+fn marker(crossing: Crossing, edges: Int) -> Marker {
+  Marker { crossing, label: edges.with_noun("more edge") }
+}
+
+fn note(omitted: Omitted) -> Text? {
+  if omitted.nodes == 0 { return none }
+  "Not shown: {omitted.nodes.with_noun("node")}, {omitted.edges.with_noun("edge")}"
 }
 
 // The rest is only for the claims.

@@ -2,12 +2,14 @@
 //
 // The order of the statements matters. A node belongs where it's first mentioned, so the edges come
 // after all the nodes. A subgraph inherits the attributes that its parent has set so far, so each
-// cluster sets its own last.
+// cluster sets its own last. A default only reaches what comes after it, so markers, their edges
+// and the note come before the defaults. They take no style that way, and the rest can still share
+// one.
 import ./defaults { Factored, Member, factor }
 import ./escaping { escape_label, escape_value, quote }
 import ./folding { Anchor }
-import ./graph { Cluster, End, box_id, cluster_id, node_id, root }
-import ./picture { Arrow, Picture, Shape, shape_id }
+import ./graph { Cluster, End, box_id, cluster_id, marker_id, node_id, note_id, root }
+import ./picture { Arrow, Marker, Picture, Shape, shape_id }
 import ./style { Attributes }
 
 // Deeper clusters aren't indented further, or the text would grow with the square of their depth.
@@ -40,7 +42,11 @@ pub fn write(picture: Picture) -> Text {
     if contents[cluster].clusters.pop() is some(inner) {
       output.open(picture, styles, inner, contents[inner].shapes)
     } else {
-      if cluster == root { output.edges(picture.arrows) }
+      if cluster == root {
+        output.marker_edges(picture.markers)
+        output.edges(picture.arrows)
+      }
+
       output.close(picture.clusters[cluster])
     }
   }
@@ -68,6 +74,7 @@ fn Output.open(edit self, picture: Picture, styles: Factored, cluster: Size, sha
 
   @line(if cluster == root { "digraph \{" } else { "subgraph {cluster_id(cluster)} \{" })
   @path.push(cluster)
+  if cluster == root { @markers_and_note(picture) }
   @defaults("node", styles.declared[cluster])
   for at in shapes {
     @node(picture.shapes[at], styles.own[at], picture.is_sideways)
@@ -96,6 +103,23 @@ fn Output.defaults(edit self, kind: Str, defaults: Attributes) {
 fn Output.node(edit self, shape: Shape, own_style: Attributes, is_sideways: Bool) {
   label = shape.node.label.escaped(is_sideways)
   @statement(shape.id, ["label={quote(label)}"] + settings(own_style))
+}
+
+fn Output.markers_and_note(edit self, picture: Picture) {
+  for at, marker in picture.markers { @bare_text(marker_id(at), marker.label) }
+  if picture.note is some(note) { @bare_text(note_id, note) }
+}
+
+fn Output.bare_text(edit self, id: Str, text: Str) {
+  @line("{id} [label={quote(escape_label(text))}, shape=plaintext];")
+}
+
+fn Output.marker_edges(edit self, markers: [Marker]) {
+  for at, marker in markers {
+    (drawn, id) = (anchor_id(marker.crossing.anchor), marker_id(at))
+    (from, to) = if marker.crossing.is_leaving { (drawn, id) } else { (id, drawn) }
+    @line("{from} -> {to} [style=dashed];")
+  }
 }
 
 fn Output.edges(edit self, arrows: [Arrow]) {

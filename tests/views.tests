@@ -31,13 +31,21 @@ fn service() -> Diagram<Text> {
 
 fn Drawing.label(self, id: Str) -> Text { shown(@nodes[id].settings["label"]) }
 
-fn Drawing.labels(self) -> List<Text> { @nodes.keys().map(id => @label(id)).sorted() }
+fn Drawing.is_bare(self, id: Str) -> Bool { @nodes[id].settings.get("shape") == "plaintext" }
+
+fn Drawing.labels(self) -> List<Text> {
+  @nodes.keys().filter(id => not @is_bare(id)).map(id => @label(id)).sorted()
+}
 
 fn Drawing.frames(self) -> List<Text> {
   @subgraphs.values().filter_map(frame => frame.settings.get("label").map(shown)).sorted()
 }
 
-fn Drawing.edges(self) -> List<Text> {
+fn Drawing.edges(self) -> List<Text> { @joins().filter(join => not join.contains(" more edge")) }
+
+fn Drawing.markers(self) -> List<Text> { @joins().filter(join => join.contains(" more edge")) }
+
+fn Drawing.joins(self) -> List<Text> {
   @arrows.map(arrow => "{@label(arrow.from)} -> {@label(arrow.to)}")
 }
 
@@ -49,11 +57,17 @@ test "a view has the nodes within its steps, their frames, and every edge betwee
     "api -> auth", "api -> cache", "api -> pg", "cache -> pg",
     "auth -> pg", "api -> log", "auth -> log", "pg -> log",
   ]
+
+  expect view.markers() == ["1 more edge -> api", "1 more edge -> pg", "pg -> 1 more edge"]
+  expect view.label("not_shown") == "Not shown: 3 nodes, 0 edges"
 }
 
 test "a suspect by itself keeps its identifier and its clusters" {
   expect service().to_focused_dot(["pg"], 0).lines() == [
     `digraph {`,
+    `  more_0 [label="4 more edges", shape=plaintext];`,
+    `  more_1 [label="2 more edges", shape=plaintext];`,
+    `  not_shown [label="Not shown: 7 nodes, 5 edges", shape=plaintext];`,
     `  subgraph cluster_2 {`,
     `    subgraph cluster_3 {`,
     `      n4 [label=pg];`,
@@ -61,6 +75,8 @@ test "a suspect by itself keeps its identifier and its clusters" {
     `    }`,
     `    graph [label=data];`,
     `  }`,
+    `  more_0 -> n4 [style=dashed];`,
+    `  n4 -> more_1 [style=dashed];`,
     `}`,
   ]
 }
@@ -69,6 +85,15 @@ test "a tie at the limit goes to the nodes added first" {
   view = read_dot(service().to_focused_dot(["disk"], 9, :inward, limit: 4))
   expect view.labels() == ["api", "auth", "disk", "pg"]
   expect view.edges() == ["api -> auth", "api -> pg", "auth -> pg", "pg -> disk"]
+  expect view.markers() == [
+    "1 more edge -> api",
+    "api -> 2 more edges",
+    "2 more edges -> pg",
+    "auth -> 1 more edge",
+    "pg -> 1 more edge",
+  ]
+
+  expect view.label("not_shown") == "Not shown: 4 nodes, 0 edges"
 }
 
 test "a box counts only its kept nodes, and the edges between them" {
@@ -86,7 +111,12 @@ test "a box counts only its kept nodes, and the edges between them" {
   ]
 
   expect view.arrows.filter_map(arrow => arrow.settings.get("label")) == ["2 edges"]
-  expect view.arrows[2].settings["label"] == "2 edges"
+  expect view.arrows.any(arrow => {
+    arrow.from == "n1" and arrow.to == "folded_2" and arrow.settings.has("label")
+  })
+
+  expect view.markers() == ["1 more edge -> {box}", "{box} -> 1 more edge"]
+  expect view.label("not_shown") == "Not shown: 2 nodes, 0 edges"
 }
 
 test "a cluster that holds a suspect stays open, and one inside it still folds" {
@@ -104,7 +134,46 @@ test "suspects are kept beyond the limit, and repeating one changes nothing" {
   expect dot == service().to_focused_dot(["disk", "user"], 3, limit: 1)
   view = read_dot(dot)
   expect view.labels() == ["disk", "user"] and view.frames() == ["data", "sql"]
-  expect view.edges() == []
+  expect view.edges() == [] and view.markers() == ["user -> 1 more edge", "1 more edge -> disk"]
+  expect view.label("not_shown") == "Not shown: 6 nodes, 9 edges"
+}
+
+test "each point of a record has its own markers, and so do edges with no point" {
+  var diagram = Diagram<Text>.new()
+  row: List<Field> = [Field { text: "l", point: "left" }, Field { text: "r", point: "right" }]
+  diagram.add_record("tree", [row])
+  for name in ["a", "b", "c"] { diagram.add_node(name, name) }
+  for to in ["a", "b"] { diagram.add_edge("tree", to, from_point: "left") }
+  for to in ["c", "tree"] { diagram.add_edge("tree", to, from_point: "right") }
+  diagram.add_edge("tree", "c")
+  diagram.add_edge("a", "a")
+  expect diagram.to_focused_dot(["tree"], 0).lines() == [
+    `digraph {`,
+    `  more_0 [label="2 more edges", shape=plaintext];`,
+    `  more_1 [label="1 more edge", shape=plaintext];`,
+    `  more_2 [label="1 more edge", shape=plaintext];`,
+    `  not_shown [label="Not shown: 3 nodes, 1 edge", shape=plaintext];`,
+    `  n0 [label="{{<p0_0>l|<p0_1>r}}", shape=record];`,
+    `  n0:p0_0 -> more_0 [style=dashed];`,
+    `  n0:p0_1 -> more_1 [style=dashed];`,
+    `  n0 -> more_2 [style=dashed];`,
+    `  n0:p0_1 -> n0;`,
+    `}`,
+  ]
+}
+
+test "markers and the note take no style, and don't stop the rest from sharing defaults" {
+  red = Style([("color", "red"), ("style", "bold")])
+  var diagram = Diagram<Int>.new()
+  for n in 0..4 { diagram.add_node(n, "x", red) }
+  for n in 0..3 { diagram.add_edge(n, n + 1, "next", red) }
+  dot = diagram.to_focused_dot([0], 2)
+  expect dot.count("color=red") == 2
+
+  view = read_dot(dot)
+  for id in ["more_0", "not_shown"] { expect view.nodes[id].settings.keys() == ["label", "shape"] }
+  expect view.arrows.map(arrow => arrow.settings.values())
+    == [["dashed"], ["red", "bold", "next"], ["red", "bold", "next"]]
 }
 
 test "a view has no frame or box for an empty cluster, though the whole picture does" {
@@ -122,4 +191,18 @@ test "a view that makes no sense is refused" {
   expect diagram.to_focused_dot(["api"], 1, folded: ["nowhere"]) fails :unknown_cluster("nowhere")
   expect diagram.to_focused_dot(["api"], -1) fails :negative_steps
   expect diagram.to_focused_dot(["api"], 1, limit: -1) fails :negative_limit
+}
+
+test "views and refusals leave the diagram as it was" {
+  diagram = service()
+  before = diagram.to_dot()
+  for suspects in [List<Text>(), ["api"], ["api", "ghost"], ["user", "disk", "user"]] {
+    for count in -1..5 {
+      _ = diagram.to_focused_dot(suspects, count, :outward, folded: ["data", "sql"]) catch _ {}
+      _ = diagram.to_focused_dot(suspects, 9, :inward, limit: count) catch _ {}
+      _ = diagram.to_focused_dot(suspects, count, folded: ["nowhere"]) catch _ {}
+    }
+  }
+
+  expect diagram.to_dot() == before
 }
