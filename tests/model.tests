@@ -1,6 +1,6 @@
-// Builds generated diagrams, folds them, reads the DOT back, and compares what would be drawn with
-// what the spec says. The model is slow and plain, and calls nothing of the package's.
-import dotgraph { Diagram, Field, Style }
+// Builds generated diagrams, folds or focuses them, reads the DOT back, and compares what would be
+// drawn with what the spec says. The model is slow and plain, and calls nothing of the package's.
+import dotgraph { Diagram, Direction, Field, Style }
 import random
 import ./reader { Arrow, Drawing, Part, Settings, read_dot, read_record, shown }
 
@@ -14,6 +14,7 @@ type ClusterPlan { parent: u8, look: Look, is_folded: Bool }
 type NodePlan { cluster: u8, look: Look }
 type EdgePlan { from: u8, to: u8, from_side: Side?, to_side: Side?, label: Value?, look: Look }
 type Plan { clusters: List<ClusterPlan>, nodes: List<NodePlan>, edges: List<EdgePlan> }
+type View { suspects: List<u8>, steps: Size, direction: Direction, limit: Size? }
 
 fn Look.pairs(self) -> List<(Str, Str)> {
   var pairs = List<(Str, Str)>()
@@ -39,6 +40,43 @@ fn Plan.box(self, cluster: Int?) -> Int? {
 }
 
 fn Plan.box_of_end(self, pick: u8) -> Int? { @box(@home(@node(pick))) }
+
+fn Plan.is_within(self, inner: Int?, outer: Int) -> Bool {
+  cluster = inner else return false
+  cluster == outer or @is_within(@parent(cluster), outer)
+}
+
+fn Plan.all_nodes(self) -> List<Int> { List.filled_by(@nodes.size, node => node) }
+
+// Adds the nodes at each distance in turn, in the order in which they were added.
+fn Plan.kept(self, view: View) -> List<Int> {
+  suspects = @all_nodes().filter(node => view.suspects.any(pick => @node(pick) == node))
+  var near = copy suspects
+  for _ in 0..min(view.steps, @nodes.size) {
+    near += @all_nodes().filter(
+      node => not near.has(node) and @edges.any(edge => {
+        (from, to) = (@node(edge.from), @node(edge.to))
+        match view.direction {
+          :outward => near.has(from) and to == node
+          :inward => near.has(to) and from == node
+          :both => (near.has(from) and to == node) or (near.has(to) and from == node)
+        }
+      })
+    )
+  }
+
+  if view.limit is some(limit) { near.truncate(max(limit, suspects.size)) }
+  near
+}
+
+fn Plan.folded_names(self) -> List<Text> {
+  var folded = List<Text>()
+  for n, cluster in @clusters {
+    if cluster.is_folded { folded.push("c{n}") }
+  }
+
+  folded
+}
 
 fn name_of(cluster: Int?) -> Text? { "c{try cluster}" }
 
@@ -76,11 +114,11 @@ fn look_of(settings: Settings) -> Settings {
 
 fn counted(count: Int, noun: Str) -> Text { "{count} {noun}{if count == 1 { "" } else { "s" }}" }
 
-fn expect_nodes(plan: Plan, diagram: Diagram<Int>, drawing: Drawing) {
+fn expect_nodes(plan: Plan, kept: [Int], diagram: Diagram<Int>, drawing: Drawing) {
   var visible = Set<Text>()
   for n, node in plan.nodes {
     id = diagram.id_of(n) else panic("every node was added")
-    expect drawing.nodes.has(id) == (plan.box(plan.home(n)) is none)
+    expect drawing.nodes.has(id) == (kept.has(n) and plan.box(plan.home(n)) is none)
     drawn = drawing.nodes.get(id) else continue
     expect not visible.has(id)
     visible.add(id)
@@ -91,9 +129,10 @@ fn expect_nodes(plan: Plan, diagram: Diagram<Int>, drawing: Drawing) {
   expect drawing.nodes.count((_, drawn) => drawn.settings["shape"] == "record") == visible.size
 }
 
-fn expect_clusters(plan: Plan, drawing: Drawing) {
+fn expect_clusters(plan: Plan, kept: [Int], is_view: Bool, drawing: Drawing) {
   var frames = Map<Text, (Text, Settings)>(), boxes = Map<Text, (Text, Settings)>()
   for n, cluster in plan.clusters {
+    if is_view and not kept.any(node => plan.is_within(plan.home(node), n)) { continue }
     place_and_look = (name_of(plan.parent(n)) else "", cluster.look.settings())
     if plan.box(n) is none { frames["c{n}"] = place_and_look }
     if plan.box(n) != n { continue }
@@ -101,7 +140,9 @@ fn expect_clusters(plan: Plan, drawing: Drawing) {
       List.filled_by(plan.nodes.size, node => plan.box(plan.home(node))).count(box => box == n)
     edges =
       plan.edges.count(edge => plan.box_of_end(edge.from) == n and plan.box_of_end(edge.to) == n)
-    boxes["c{n}\n{counted(nodes, "node")}, {counted(edges, "edge")}"] = place_and_look
+    kept_nodes = kept.count(node => plan.is_within(plan.home(node), n))
+    part = if kept_nodes == nodes { "" } else { "{kept_nodes} of " }
+    boxes["c{n}\n{part}{counted(nodes, "node")}, {counted(edges, "edge")}"] = place_and_look
   }
 
   drawn_frames = drawing.subgraphs.filter((id, _) => id.starts_with("cluster")).values()
@@ -169,21 +210,19 @@ fn edges_accounted_for(drawing: Drawing) -> Int {
 }
 
 fn count_in(settings: Settings) -> Int? {
-  (before, after) = (settings.get("label") else "").cut_text(" edge")
+  (before, after) = (settings.get("label") else "").replace(" more", "").cut_text(" edge")
   if after is none { none } else { (try before.replace("(", " ").words().last()).to_int() }
 }
 
 fn expect_faithful(plan: Plan) {
   diagram = plan.build()
-  var folded = List<Text>()
-  for n, cluster in plan.clusters {
-    if cluster.is_folded { folded.push("c{n}") }
-  }
+  drawing = read_dot(diagram.to_folded_dot(plan.folded_names()))
+  expect_nodes(plan, plan.all_nodes(), diagram, drawing)
+  expect_clusters(plan, plan.all_nodes(), is_view: false, drawing)
+  expect_edges(plan, diagram, drawing)
+}
 
-  drawing = read_dot(diagram.to_folded_dot(folded))
-
-  expect_nodes(plan, diagram, drawing)
-  expect_clusters(plan, drawing)
+fn expect_edges(plan: Plan, diagram: Diagram<Int>, drawing: Drawing) {
   expect edges_accounted_for(drawing) == plan.edges.size
   expect wanted_edges(plan, diagram) == drawing.arrows.map(arrow => Seen {
     from: drawn_end(drawing, arrow.from, arrow.from_port),
@@ -193,37 +232,145 @@ fn expect_faithful(plan: Plan) {
   })
 }
 
+fn expect_faithful_view(take plan: Plan, view: View) {
+  diagram = plan.build()
+  suspects = view.suspects.map(pick => plan.node(pick))
+  dot = diagram.to_focused_dot(
+    suspects,
+    view.steps,
+    view.direction,
+    view.limit,
+    plan.folded_names(),
+  )
+  var drawing = read_dot(dot)
+  expect edges_accounted_for(without_marker_edges(drawing)) == plan.edges.size
+  for suspect in suspects { expect drawing.nodes.has(diagram.id_of(suspect) else "") }
+
+  for n in 0..plan.clusters.size {
+    if suspects.any(node => plan.is_within(plan.home(node), n)) {
+      plan.clusters[n].is_folded = false
+    }
+  }
+
+  kept = plan.kept(view)
+  expect_markers_and_note(plan, kept, diagram, drawing)
+
+  // Without those, it's the picture of the kept nodes and the edges between them.
+  drawing = without_marker_edges(drawing)
+  drawing.nodes.retain((_, node) => not is_bare(node.settings))
+  plan.edges =
+    plan.edges.filter(edge => kept.has(plan.node(edge.from)) and kept.has(plan.node(edge.to)))
+  expect_nodes(plan, kept, diagram, drawing)
+  expect_clusters(plan, kept, is_view: true, drawing)
+  expect_edges(plan, diagram, drawing)
+}
+
+fn is_bare(settings: Settings) -> Bool { settings["shape"] == "plaintext" }
+
+fn without_marker_edges(drawing: Drawing) -> Drawing {
+  Drawing {
+    ..drawing,
+    arrows: drawing.arrows.filter(arrow => {
+      not is_bare(drawing.nodes[arrow.from].settings)
+        and not is_bare(drawing.nodes[arrow.to].settings)
+    }),
+  }
+}
+
+fn expect_markers_and_note(plan: Plan, kept: [Int], diagram: Diagram<Int>, drawing: Drawing) {
+  var crossing = Map<Text, Int>(), unseen = 0
+  for edge in plan.edges {
+    (has_from, has_to) = (kept.has(plan.node(edge.from)), kept.has(plan.node(edge.to)))
+    from = wanted_end(plan, diagram, edge.from, edge.from_side)
+    to = wanted_end(plan, diagram, edge.to, edge.to_side)
+    if has_from and not has_to { crossing.increment("out of {from}") }
+    if has_to and not has_from { crossing.increment("into {to}") }
+    if not has_from and not has_to { unseen += 1 }
+  }
+
+  var wanted = crossing.map((place, count) => "{counted(count, "more edge")} {place}")
+  if kept.size < plan.nodes.size {
+    wanted.push(
+      "Not shown: {counted(plan.nodes.size - kept.size, "node")}, {counted(unseen, "edge")}"
+    )
+  }
+
+  var seen = List<Text>()
+  for id, node in drawing.nodes {
+    if not is_bare(node.settings) { continue }
+    expect node.inside == "" and look_of(node.settings).is_empty()
+    var text = label_of(node.settings)
+    for arrow in drawing.arrows {
+      if arrow.to == id {
+        text += " out of {drawn_end(drawing, arrow.from, arrow.from_port)}"
+      }
+
+      if arrow.from == id {
+        text += " into {drawn_end(drawing, arrow.to, arrow.to_port)}"
+      }
+
+      if id == arrow.from or id == arrow.to {
+        expect arrow.settings == Map.of_pairs([("style", "dashed")])
+      }
+    }
+
+    seen.push(text)
+  }
+
+  expect seen.sorted() == wanted.sorted()
+}
+
 test "any diagram is drawn as the spec says" (first: NodePlan, plan: Plan) {
   expect_faithful(Plan { ..plan, nodes: [first] + plan.nodes })
+}
+
+test "any view is drawn as the model says" (first: NodePlan, plan: Plan, suspect: u8, view: View) {
+  expect_faithful_view(
+    Plan { ..plan, nodes: [first] + plan.nodes },
+    View { ..view, suspects: [suspect] + view.suspects },
+  )
 }
 
 // Generated looks seldom agree for long. These mostly do, so there's much to factor and combine.
 test "busy diagrams with similar styles are drawn as the spec says" {
   var rng = random.new(7)
-  for _ in 0..300 {
-    clusters = List.filled_by(rng.below(7), _ => {
-      ClusterPlan {
-        parent: byte(edit rng),
-        look: usual_look(edit rng),
-        is_folded: rng.below(3) == 0,
-      }
-    })
+  for _ in 0..300 { expect_faithful(busy_plan(edit rng)) }
+}
 
-    nodes = List.filled_by(1 + rng.below(14), _ => {
-      NodePlan { cluster: byte(edit rng), look: usual_look(edit rng) }
-    })
+// With few suspects, few steps and a low limit, most of these leave something out.
+test "narrow views of busy diagrams are drawn as the model says" {
+  var rng = random.new(11)
+  for _ in 0..600 {
+    view = View {
+      suspects: List.filled_by(1 + rng.below(2), _ => byte(edit rng)),
+      steps: rng.below(4),
+      direction: Direction.all[rng.below(3)],
+      limit: if rng.below(2) == 0 { rng.below(9) } else { none },
+    }
 
-    edges = List.filled_by(rng.below(30), _ => EdgePlan {
-      from: byte(edit rng),
-      to: byte(edit rng),
-      from_side: if rng.below(3) == 0 { Side.all[rng.below(2)] } else { none },
-      to_side: if rng.below(3) == 0 { Side.all[rng.below(2)] } else { none },
-      label: usual_value(edit rng),
-      look: usual_look(edit rng),
-    })
-
-    expect_faithful(Plan { clusters, nodes, edges })
+    expect_faithful_view(busy_plan(edit rng), view)
   }
+}
+
+fn busy_plan(edit rng: random.Rng) -> Plan {
+  clusters = List.filled_by(rng.below(7), _ => {
+    ClusterPlan { parent: byte(edit rng), look: usual_look(edit rng), is_folded: rng.below(3) == 0 }
+  })
+
+  nodes = List.filled_by(1 + rng.below(14), _ => {
+    NodePlan { cluster: byte(edit rng), look: usual_look(edit rng) }
+  })
+
+  edges = List.filled_by(rng.below(30), _ => EdgePlan {
+    from: byte(edit rng),
+    to: byte(edit rng),
+    from_side: if rng.below(3) == 0 { Side.all[rng.below(2)] } else { none },
+    to_side: if rng.below(3) == 0 { Side.all[rng.below(2)] } else { none },
+    label: usual_value(edit rng),
+    look: usual_look(edit rng),
+  })
+
+  Plan { clusters, nodes, edges }
 }
 
 fn byte(edit rng: random.Rng) -> u8 { u8(rng.below(256)) }
