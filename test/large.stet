@@ -1,5 +1,6 @@
-// Writes a diagram far larger than anyone could look at, whole and folded, to show that the work
-// grows no faster than the diagram does, and that nothing is confused when positions are large.
+// Writes a diagram far larger than anyone could look at, whole, folded and focused, to show that
+// the work grows no faster than the diagram does, and that nothing is confused when positions are
+// large.
 import dotgraph { Diagram, Field, Style }
 
 const clusters = 10_000
@@ -34,12 +35,12 @@ fn build() -> Diagram<Int> {
   diagram
 }
 
-// Adds up the edges that are drawn, and the counts on combined edges and boxes.
+// Adds up the edges that are drawn, and the counts on combined edges, boxes, markers and the note.
 fn edges_shown(dot: Str) -> Int {
   dot.lines().sum(line => {
-    (before, after) = line.cut_text(" edge")
+    (before, after) = line.replace(" more edge", " edge").cut_text(" edge")
     if after is none or before.is_blank() {
-      return if line.contains(" -> ") { 1 } else { 0 }
+      return if line.contains(" -> ") and not line.contains("more_") { 1 } else { 0 }
     }
 
     count = before.replace("\"", " ").words().last() else panic("no count in {line}")
@@ -56,8 +57,8 @@ fn id_of(diagram: Diagram<Int>, node: Int) -> Text {
   diagram.id_of(node) else panic("every node was added")
 }
 
-// Each node is drawn with its own identifier and tooltip or is counted in a box, no identifier is
-// declared twice, and each edge joins two that are declared.
+// Each node is drawn with its own identifier and tooltip or is counted in a box or the note, no
+// identifier is declared twice, and each edge joins two that are declared.
 fn check_identifiers(diagram: Diagram<Int>, dot: Str) {
   var declared = Set<Str>(), nodes_shown = 0
   for line in dot.lines() {
@@ -72,8 +73,10 @@ fn check_identifiers(diagram: Diagram<Int>, dot: Str) {
         if number_between(line, "object ", "|") is some(n) {
           if id != id_of(diagram, n) or not line.contains("\"at {n}\"") { panic("not {n}: {line}") }
           nodes_shown += 1
-        } else {
-          nodes_shown += number_between(line, `\n`, " node") else panic("no count in {line}")
+        } else if id == "not_shown" {
+          nodes_shown += number_between(line, ": ", " node") else panic("no count in {line}")
+        } else if not id.starts_with("more_") {
+          nodes_shown += number_between(line, `\n`, " ") else panic("no count in {line}")
         }
       }
       [] => panic("a blank line")
@@ -108,6 +111,40 @@ fn check_frames(dot: Str) {
   }
 }
 
+fn check_view(diagram: Diagram<Int>, limit: Int, folded: [Text]) {
+  start = Clock.monotonic()
+  dot = diagram.to_focused_dot([5, 150_000], 1_000_000_000, limit: limit, folded: folded)
+  Console.print("wrote a view of {dot.size} bytes in {Clock.monotonic() - start}")
+  if edges_shown(dot) != edges { panic("the edges don't add up") }
+  if dot.count("fontname") > clusters { panic("the font wasn't factored out") }
+  left_out = number_between(dot, "Not shown: ", " node") else 0
+  if left_out != nodes - limit { panic("{left_out} nodes were left out") }
+  check_identifiers(diagram, dot)
+  check_frames(dot)
+}
+
+// Each node is a step farther and a cluster deeper than the last, so a search that went over the
+// edges at each step, or up through the clusters from each node, would never finish.
+fn check_deep_chain() {
+  var diagram = Diagram<Int>.new()
+  for n in 0..nodes {
+    parent: Text? = if n == 0 { none } else { "c{n - 1}" }
+    diagram.add_cluster("c{n}", inside: parent)
+    diagram.add_node(n, "", inside: "c{n}")
+  }
+
+  for n in 1..nodes {
+    for _ in 0..3 { diagram.add_edge(n - 1, n) }
+  }
+
+  start = Clock.monotonic()
+  dot = diagram.to_focused_dot([0], nodes - 2, :outward, folded: ["c0", "c1"])
+  Console.print("wrote a view of the chain in {Clock.monotonic() - start}")
+  for wanted in ["199,998 of 199,999 nodes, 599,991 edges", "3 more edges", "1 node, 0 edges"] {
+    if not dot.contains(wanted) { panic("{wanted} isn't in {dot}") }
+  }
+}
+
 fn main() {
   diagram = build()
   every_cluster = List.filled_by(clusters, n => "c{n}")
@@ -121,4 +158,8 @@ fn main() {
     check_frames(dot)
     if folded == 0 { check_edges(diagram, dot) }
   }
+
+  for limit in [100, nodes / 2, nodes - 1] { check_view(diagram, limit, []) }
+  check_view(diagram, nodes / 2, every_cluster)
+  check_deep_chain()
 }
