@@ -1,6 +1,6 @@
 // Chooses what a focused view keeps: the nodes nearest to its suspects, and the clusters around
 // them.
-import ./graph { Graph, root }
+import ./graph { Edge, Graph, root }
 
 // Which way a step may go along an edge. Outward is the way that the edge was added.
 pub type Direction = outward | inward | both
@@ -57,16 +57,86 @@ pub fn nearest(
   limit: Int?,
 ) -> List<Bool> {
   proved require steps >= 0, every suspect in suspects { suspect < graph.nodes.size }
+  claim result.size == graph.nodes.size and every suspect in suspects { result[suspect] }
 
-  // The search meets nodes in the order of their edges, but a tie goes to the node added first.
-  var ranked = List<(Int, Size)>()
-  for node, found in distances(neighbors(graph, direction), suspects, steps) {
-    if found is some(distance) { ranked.push((distance, node)) }
+  // No node is kept beyond the steps, and one within them is only left out if the limit is reached.
+  claim every node, is_kept in result {
+    if is_kept {
+      is_within(graph, suspects, direction, node, steps)
+    } else if is_within(graph, suspects, direction, node, steps) {
+      limit is some(most) and result.count_of(true) >= most
+    }
   }
 
-  ranked.sort()
-  var kept = List.filled(graph.nodes.size, false)
+  // Only suspects exceed the limit.
+  claim every node, is_kept in result {
+    if is_kept and not suspects.has(node) and limit is some(most) { result.count_of(true) <= most }
+  }
+
+  // A kept node is at least as near as a left-out one, and is nearer if it was added later.
+  claim every kept_node in 0..result.size {
+    every other in 0..result.size {
+      every reach in 0..=steps {
+        if result[kept_node]
+            and not result[other]
+            and is_within(graph, suspects, direction, other, reach) {
+          is_within(
+            graph,
+            suspects,
+            direction,
+            kept_node,
+            if kept_node < other { reach } else { reach - 1 },
+          )
+        }
+      }
+    }
+  }
+
+  next = neighbors(graph, direction)
+  found = distances(next, suspects, steps)
+  prove every reach in 0..=steps {
+    every node in 0..found.size {
+      is_within(graph, suspects, direction, node, reach) == is_at_most(found[node], reach)
+    }
+  } by {
+    distances_are_fewest_steps(graph, suspects, direction, next, found, steps, reach)
+  }
+
+  cut_to(limit, found)
+}
+
+// Returns whether each node has a distance, and is either a suspect or near enough to fit the
+// limit.
+fn cut_to(limit: Int?, found: [Int?]) -> List<Bool> {
+  claim result.size == found.size
+  claim every node, is_kept in result {
+    if is_kept {
+      found[node] is some(distance)
+        and if distance > 0 and limit is some(most) { result.count_of(true) <= most } else { true }
+    } else if found[node] is some(distance) {
+      distance > 0 and limit is some(most) and result.count_of(true) >= most
+    }
+  }
+
+  claim every node in 0..found.size {
+    every other in 0..found.size {
+      if result[node]
+          and not result[other]
+          and found[node] is some(near)
+          and found[other] is some(far) {
+        near < far or (near == far and node < other)
+      }
+    }
+  }
+
+  ranked = ranking(found)
+  var kept = List.filled(found.size, false)
   for rank, (distance, node) in ranked {
+    invariant kept.size == found.size and kept.count_of(true) == rank
+    invariant every at in 0..ranked.size { kept[ranked[at].1] == (at < rank) }
+    invariant every each in 0..found.size { found[each] is not none or not kept[each] }
+    invariant rank == 0 or ranked[rank - 1].0 <= 0 or rank <= (limit else rank)
+
     if distance > 0 and limit is some(most) and rank >= most { break }
     kept[node] = true
   }
@@ -74,10 +144,56 @@ pub fn nearest(
   kept
 }
 
+// Returns the nodes that were found, after their distances, nearest first. The search meets nodes
+// in the order of their edges, but a tie goes to the node added first.
+fn ranking(found: [Int?]) -> List<(Int, Size)> {
+  claim every entry in result { entry.1 < found.size and found[entry.1] == entry.0 }
+  claim every node in 0..found.size {
+    found[node] is none or any entry in result { entry.1 == node }
+  }
+
+  claim every later, entry in result {
+    every earlier in 0..later {
+      result[earlier].0 < entry.0 or (result[earlier].0 == entry.0 and result[earlier].1 < entry.1)
+    }
+  }
+
+  var ranked = List<(Int, Size)>()
+  for node, reached in found {
+    invariant every entry in ranked { entry.1 < node and found[entry.1] == entry.0 }
+    invariant every done in 0..node {
+      found[done] is none or any entry in ranked { entry.1 == done }
+    }
+
+    invariant every later, entry in ranked {
+      every earlier in 0..later { ranked[earlier].1 < entry.1 }
+    }
+
+    if reached is some(distance) { ranked.push((distance, node)) }
+  }
+
+  ranked.sort_by_int(entry => entry.0)
+  ranked
+}
+
 // For each node, returns those that one step leads to.
 fn neighbors(graph: Graph, direction: Direction) -> List<List<Size>> {
+  claim result.size == graph.nodes.size and are_in_range(result)
+  claim every from in 0..result.size {
+    every to in 0..result.size {
+      result[from].has(to) == is_step(graph.edges, direction, from, to)
+    }
+  }
+
   var next = List.filled(graph.nodes.size, List<Size>())
-  for edge in graph.edges {
+  for done, edge in graph.edges {
+    invariant next.size == graph.nodes.size and are_in_range(next)
+    invariant every from in 0..next.size {
+      every to in 0..next.size {
+        next[from].has(to) == is_step(graph.edges[..done], direction, from, to)
+      }
+    }
+
     if direction != :inward { next[edge.from.node].push(edge.to.node) }
     if direction != :outward { next[edge.to.node].push(edge.from.node) }
   }
@@ -88,23 +204,69 @@ fn neighbors(graph: Graph, direction: Direction) -> List<List<Size>> {
 // Returns each node's distance from the suspects, or none if that's more than `steps`. No node is
 // visited twice, so the work doesn't grow with the steps.
 fn distances(next: [List<Size>], suspects: Set<Size>, steps: Int) -> List<Int?> {
-  var found = List<Int?>.filled(next.size, none), ring = suspects.keys()
-  for suspect in ring { found[suspect] = 0 }
-  for distance in 0..steps {
-    if ring.is_empty() { break }
-    var farther = List<Size>()
-    for node in ring {
-      for neighbor in next[node] {
-        if found[neighbor] is not none { continue }
-        found[neighbor] = distance + 1
-        farther.push(neighbor)
-      }
-    }
+  proved require steps >= 0, are_in_range(next), every suspect in suspects { suspect < next.size }
+  claim is_searched(next, suspects, result, steps)
 
-    ring = farther
+  var found = List<Int?>.filled_by(next.size, node => if suspects.has(node) { 0 } else { none })
+  var ring = suspects.keys()
+  for distance in 0..steps {
+    invariant is_searched(next, suspects, found, distance)
+    invariant every node in ring { node < next.size }
+    invariant every node in 0..next.size { ring.has(node) == (found[node] == distance) }
+
+    if ring.is_empty() { break }
+    ring = step_from(ring, next, edit found, distance + 1)
   }
 
   found
+}
+
+// Gives a distance to the ring's neighbors that have none yet, and returns them.
+fn step_from(ring: [Size], next: [List<Size>], edit found: [Int?], distance: Int) -> List<Size> {
+  proved require found.size == next.size,
+    are_in_range(next),
+    every node in ring { node < next.size }
+  claim every node in result {
+    node < next.size and any from in ring { next[from].has(node) }
+  }
+
+  claim every from in ring {
+    every to in next[from] { found[to] is not none }
+  }
+
+  claim are_added(old found, found, result, distance)
+
+  var farther = List<Size>()
+  for done, node in ring {
+    invariant every each in farther {
+      each < next.size and any from in ring { next[from].has(each) }
+    }
+
+    invariant every from in ring[..done] {
+      every to in next[from] { found[to] is not none }
+    }
+
+    invariant are_added(old found, found, farther, distance)
+
+    for at, neighbor in next[node] {
+      invariant every each in farther {
+        each < next.size and any from in ring { next[from].has(each) }
+      }
+
+      invariant every from in ring[..done] {
+        every to in next[from] { found[to] is not none }
+      }
+
+      invariant every to in next[node][..at] { found[to] is not none }
+      invariant are_added(old found, found, farther, distance)
+
+      if found[neighbor] is not none { continue }
+      found[neighbor] = distance
+      farther.push(neighbor)
+    }
+  }
+
+  farther
 }
 
 // The rest is only for the claims.
@@ -119,3 +281,98 @@ pub spec fn Kept.suits(self, graph: Graph) -> Bool {
 }
 
 pub spec fn Kept.is_everything(self) -> Bool { not @nodes.has(false) and not @clusters.has(false) }
+
+// Whether one step can lead from one node to the other.
+spec fn is_step(edges: [Edge], direction: Direction, from: Int, to: Int) -> Bool {
+  any edge in edges {
+    (direction is :outward | :both and edge.from.node == from and edge.to.node == to)
+      or (direction is :inward | :both and edge.to.node == from and edge.from.node == to)
+  }
+}
+
+// Whether at most this many steps lead to the node from a suspect.
+spec fn is_within(
+  graph: Graph,
+  suspects: Set<Size>,
+  direction: Direction,
+  node: Size,
+  steps: Int,
+) -> Bool {
+  decreases max(steps + 1, 0)
+
+  if steps < 0 { return false }
+  suspects.has(node) or any from in 0..graph.nodes.size {
+    is_step(graph.edges, direction, from, node)
+      and is_within(graph, suspects, direction, from, steps - 1)
+  }
+}
+
+spec fn is_at_most(found: Int?, steps: Int) -> Bool {
+  found is some(distance) and distance <= steps
+}
+
+spec fn are_in_range(next: [List<Size>]) -> Bool {
+  every nodes in next {
+    every node in nodes { node < next.size }
+  }
+}
+
+// Just the added nodes have changed, from having no distance to having this one.
+spec fn are_added(before: [Int?], after: [Int?], added: [Size], distance: Int) -> Bool {
+  before.size == after.size and every node in 0..after.size {
+    if added.has(node) {
+      before[node] is none and after[node] == distance
+    } else {
+      after[node] == before[node]
+    }
+  }
+}
+
+// The search has gone this far. Each node that it found is a suspect or follows a nearer one, and
+// it has taken every step from those that aren't at its rim.
+spec fn is_searched(next: [List<Size>], suspects: Set<Size>, found: [Int?], steps: Int) -> Bool {
+  found.size == next.size
+    and (every node in 0..found.size { suspects.has(node) == (found[node] == 0) })
+    and (every node in 0..found.size {
+      if found[node] is some(distance) {
+        0 <= distance <= steps
+          and (distance == 0 or any from in 0..found.size {
+            next[from].has(node) and is_at_most(found[from], distance - 1)
+          })
+      }
+    })
+    and every node in 0..found.size {
+      if found[node] is some(distance) and distance < steps {
+        every to in next[node] { to < found.size and is_at_most(found[to], distance + 1) }
+      }
+    }
+}
+
+proof fn distances_are_fewest_steps(
+  graph: Graph,
+  suspects: Set<Size>,
+  direction: Direction,
+  next: [List<Size>],
+  found: [Int?],
+  steps: Int,
+  reach: Int,
+) {
+  require next.size == graph.nodes.size,
+    is_searched(next, suspects, found, steps),
+    -1 <= reach <= steps
+  require every from in 0..next.size {
+    every to in 0..next.size {
+      next[from].has(to) == is_step(graph.edges, direction, from, to)
+    }
+  }
+
+  claim every node in 0..found.size {
+    is_within(graph, suspects, direction, node, reach) == is_at_most(found[node], reach)
+  }
+
+  decreases reach + 1
+
+  if reach >= 0 {
+    distances_are_fewest_steps(graph, suspects, direction, next, found, steps, reach - 1)
+  }
+}
