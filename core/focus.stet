@@ -1,5 +1,6 @@
 // Chooses what a focused view keeps: the nodes nearest to its suspects, and the clusters around
 // them.
+import ./folding { is_hidden, nest_of }
 import ./graph { Edge, Graph, root }
 
 // Which way a step may go along an edge. Outward is the way that the edge was added.
@@ -10,6 +11,8 @@ pub data Kept { nodes: List<Bool>, clusters: List<Bool> }
 
 // What the whole picture keeps, which includes the clusters that have no nodes.
 pub fn everything(graph: Graph) -> Kept {
+  claim result.suits(graph) and result.is_everything()
+
   Kept {
     nodes: List.filled(graph.nodes.size, true),
     clusters: List.filled(graph.clusters.size, true),
@@ -19,13 +22,23 @@ pub fn everything(graph: Graph) -> Kept {
 // Keeps these nodes, and just the clusters that hold one of them.
 pub fn only(graph: Graph, take nodes: List<Bool>) -> Kept {
   proved require nodes.size == graph.nodes.size
+  claim result.suits(graph) and result.nodes == old nodes
+  claim every cluster in 1..graph.clusters.size {
+    result.clusters[cluster] == holds_any(graph, cluster, result.nodes)
+  }
 
   Kept { clusters: holders(graph, nodes), nodes }
 }
 
 // Returns those of the named clusters that do fold. One that holds a suspect stays open.
 pub fn foldable(graph: Graph, named: Set<Size>, suspects: Set<Size>) -> Set<Size> {
-  proved require every cluster in named { cluster < graph.clusters.size }
+  proved require every cluster in named { root < cluster < graph.clusters.size }
+  claim every cluster: Size {
+    result.has(cluster)
+      == (named.has(cluster) and not any suspect in suspects { holds(graph, cluster, suspect) })
+  }
+
+  claim every suspect in suspects { not is_hidden(graph, result, suspect) }
 
   holds_suspect = holders(graph, List.filled_by(graph.nodes.size, node => suspects.has(node)))
   named.filter(cluster => not holds_suspect[cluster])
@@ -34,18 +47,49 @@ pub fn foldable(graph: Graph, named: Set<Size>, suspects: Set<Size>) -> Set<Size
 // Returns whether each cluster holds any of the marked nodes, at any depth. The root always counts.
 fn holders(graph: Graph, marked: [Bool]) -> List<Bool> {
   proved require marked.size == graph.nodes.size
+  claim is_closed(graph, marked, result)
+  claim every cluster in 1..result.size { result[cluster] == holds_any(graph, cluster, marked) }
 
-  var holds = List.filled(graph.clusters.size, false)
-  holds[root] = true
+  var is_holder = List.filled(graph.clusters.size, false)
+  is_holder[root] = true
   for position, node in graph.nodes {
-    if marked[position] { holds[node.cluster] = true }
+    invariant is_holder.size == graph.clusters.size and is_holder[root]
+    invariant every done in 0..position { not marked[done] or is_holder[graph.nodes[done].cluster] }
+    invariant every at in 1..is_holder.size { not is_holder[at] or holds_any(graph, at, marked) }
+
+    prove node.cluster == root or holds(graph, node.cluster, position)
+    if marked[position] { is_holder[node.cluster] = true }
   }
 
   for position, cluster in reverse graph.clusters {
-    if holds[position] { holds[cluster.parent] = true }
+    invariant is_holder.size == graph.clusters.size and is_holder[root]
+    invariant every at, node in graph.nodes { not marked[at] or is_holder[node.cluster] }
+    invariant every done in position..is_holder.size {
+      not is_holder[done] or is_holder[graph.clusters[done].parent]
+    }
+
+    invariant every at in 1..is_holder.size { not is_holder[at] or holds_any(graph, at, marked) }
+
+    prove every node in graph.nodes {
+      if nest_of(graph.clusters, node.cluster).has(position) and cluster.parent != root {
+        nest_of(graph.clusters, node.cluster).has(cluster.parent)
+      }
+    } by {
+      nest_has_parents(graph, node.cluster, position)
+    }
+
+    if is_holder[position] { is_holder[cluster.parent] = true }
   }
 
-  holds
+  prove every at, node in graph.nodes {
+    if marked[at] {
+      every outer in nest_of(graph.clusters, node.cluster) { is_holder.get(outer) == true }
+    }
+  } by {
+    nest_is_kept(graph, marked, is_holder, node.cluster)
+  }
+
+  is_holder
 }
 
 // Returns whether each node is kept. The suspects always are, even if they exceed the limit.
@@ -271,16 +315,29 @@ fn step_from(ring: [Size], next: [List<Size>], edit found: [Int?], distance: Int
 
 // The rest is only for the claims.
 
-// It's about this graph, and whatever it keeps is in a cluster that it keeps too.
-pub spec fn Kept.suits(self, graph: Graph) -> Bool {
-  @nodes.size == graph.nodes.size
-    and @clusters.size == graph.clusters.size
-    and @clusters[root]
-    and (every at, node in graph.nodes { not @nodes[at] or @clusters[node.cluster] })
-    and every at, cluster in graph.clusters { not @clusters[at] or @clusters[cluster.parent] }
+pub spec fn Kept.suits(self, graph: Graph) -> Bool { is_closed(graph, @nodes, @clusters) }
+
+// There's an answer for each node and cluster, and whatever is kept is in a cluster that's kept
+// too.
+spec fn is_closed(graph: Graph, nodes: [Bool], clusters: [Bool]) -> Bool {
+  nodes.size == graph.nodes.size
+    and clusters.size == graph.clusters.size
+    and clusters[root]
+    and (every at, node in graph.nodes { not nodes[at] or clusters[node.cluster] })
+    and every at, cluster in graph.clusters { not clusters[at] or clusters[cluster.parent] }
 }
 
 pub spec fn Kept.is_everything(self) -> Bool { not @nodes.has(false) and not @clusters.has(false) }
+
+// Whether the node is in the cluster, at any depth.
+spec fn holds(graph: Graph, cluster: Int, position: Int) -> Bool {
+  graph.nodes.get(position) is some(node)
+    and any outer in nest_of(graph.clusters, node.cluster) { outer == cluster }
+}
+
+spec fn holds_any(graph: Graph, cluster: Int, marked: [Bool]) -> Bool {
+  any node in 0..marked.size { marked[node] and holds(graph, cluster, node) }
+}
 
 // Whether one step can lead from one node to the other.
 spec fn is_step(edges: [Edge], direction: Direction, from: Int, to: Int) -> Bool {
@@ -374,5 +431,32 @@ proof fn distances_are_fewest_steps(
 
   if reach >= 0 {
     distances_are_fewest_steps(graph, suspects, direction, next, found, steps, reach - 1)
+  }
+}
+
+proof fn nest_has_parents(graph: Graph, inner: Size, outer: Size) {
+  claim if nest_of(graph.clusters, inner).has(outer) {
+    outer < graph.clusters.size
+      and (graph.clusters[outer].parent == root
+        or nest_of(graph.clusters, inner).has(graph.clusters[outer].parent))
+  }
+
+  decreases inner
+
+  if root < inner < graph.clusters.size {
+    nest_has_parents(graph, graph.clusters[inner].parent, outer)
+  }
+}
+
+pub proof fn nest_is_kept(graph: Graph, nodes: [Bool], clusters: [Bool], inner: Size) {
+  require is_closed(graph, nodes, clusters)
+  claim if clusters.get(inner) == true {
+    every outer in nest_of(graph.clusters, inner) { clusters.get(outer) == true }
+  }
+
+  decreases inner
+
+  if root < inner < graph.clusters.size {
+    nest_is_kept(graph, nodes, clusters, graph.clusters[inner].parent)
   }
 }

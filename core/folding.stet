@@ -126,8 +126,26 @@ fn group_edges(graph: Graph, boxes: [Size?], kept: [Bool]) -> Map<Route, List<Si
         }
     }
 
+    invariant every box: Size {
+      (routes.get(:inside(box))?.size else 0) == edges_in(graph, kept, boxes, box, position)
+    }
+
+    invariant every at in 0..position {
+      if is_kept(graph, kept, at) {
+        routes.get(route_of(graph, boxes, at)) is some(originals) and originals.has(at)
+      }
+    }
+
     if not (kept[edge.from.node] and kept[edge.to.node]) { continue }
-    routes.get_or_insert(route_of(graph, boxes, position), []).push(position)
+    route = route_of(graph, boxes, position)
+    prove is_kept(graph, kept, position)
+    prove route is not :untouched(_, _, _) or not routes.has(route) by {
+      if routes.get(route) is some(originals) {
+        prove takes(graph, boxes, originals[0], route) and originals[0] < position
+      }
+    }
+
+    routes.get_or_insert(route, []).push(position)
   }
 
   routes
@@ -172,7 +190,7 @@ pub fn anchor_of(graph: Graph, boxes: [Size?], end: End) -> Anchor {
 // The rest is only for the claims.
 
 // A cluster and all those around it, from the outside in. The whole diagram isn't one of them.
-spec fn nest_of(clusters: [Cluster], cluster: Size) -> [Size] {
+pub spec fn nest_of(clusters: [Cluster], cluster: Size) -> [Size] {
   decreases cluster
 
   if not (root < cluster < clusters.size and clusters[cluster].parent < cluster) { return [] }

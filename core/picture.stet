@@ -1,8 +1,8 @@
 // What there is to draw of the kept part of a graph once its chosen clusters are folded, with
 // labels and styles.
 import ./box_style { box_style, has_look_of }
-import ./focus { Kept }
-import ./folding { Anchor, Folding, Line, box_around, fits_in, fold, shows_end }
+import ./focus { Kept, nest_is_kept }
+import ./folding { Anchor, Folding, Line, are_boxes, box_around, fits_in, fold, shows_end }
 import ./graph { Cluster, Edge, End, Graph, Node, box_id, node_id, root }
 import ./omitted { Crossing, Omitted, count_omitted }
 import ./style { Attributes }
@@ -64,6 +64,9 @@ pub fn of(graph: Graph, folded: Set<Size>, kept: Kept) -> Picture {
   folding = fold(graph, folded, kept.nodes)
   drawn = shapes(graph, kept, folding)
   omitted = count_omitted(graph, folding.boxes, kept.nodes)
+
+  // The box around a kept node is one of its clusters, and so is kept too.
+  prove are_boxes_kept(graph, kept, folding) by { boxes_are_kept(graph, folded, kept, folding) }
 
   // A line's ends show those of its first edge, and so each is a visible node or a drawn box.
   prove every line in folding.lines {
@@ -291,6 +294,27 @@ spec fn counted(count: Int, noun: [u8]) -> [u8] {
   decimal_with_commas(count) + " " + noun + if count == 1 { "" } else { "s" }
 }
 
+spec fn are_boxes_kept(graph: Graph, kept: Kept, folding: Folding) -> Bool {
+  every node, is_kept in kept.nodes {
+    if is_kept and box_around(graph, folding.boxes, node) is some(box) {
+      kept.clusters.get(box) == true
+    }
+  }
+}
+
+proof fn boxes_are_kept(graph: Graph, folded: Set<Size>, kept: Kept, folding: Folding) {
+  require kept.suits(graph), are_boxes(graph.clusters, folded, folding.boxes)
+  claim are_boxes_kept(graph, kept, folding)
+
+  prove every at, node in graph.nodes {
+    if kept.nodes[at] and folding.boxes[node.cluster] is some(box) {
+      kept.clusters.get(box) == true
+    }
+  } by {
+    nest_is_kept(graph, kept.nodes, kept.clusters, node.cluster)
+  }
+}
+
 proof fn end_is_drawn(
   graph: Graph,
   kept: Kept,
@@ -301,7 +325,7 @@ proof fn end_is_drawn(
 ) {
   require are_shapes_of(graph, kept, folding, shapes)
   require every at in 0..graph.clusters.size { fits_in(graph.clusters, folding.boxes, at) }
-  require kept.suits(graph), kept.nodes.get(end.node) == true
+  require are_boxes_kept(graph, kept, folding), kept.nodes.get(end.node) == true
   require end.node < graph.nodes.size, shows_end(graph, folding.boxes, anchor, end)
   claim has_id(shapes, shape_id(anchor))
 
