@@ -211,6 +211,46 @@ pub fn Diagram.to_focused_dot(
   limit: Int? = none,
   folded: [Text] = [],
 ) -> Text fails Problem {
+  claim fails
+    == (suspects.is_empty()
+      or suspects.any(node => not @has_node(node))
+      or folded.any(name => not @cluster_names.has(name))
+      or steps < 0
+      or (limit else 0) < 0)
+
+  claim before writer.write(drawn) {
+    every node in suspects { @is_drawn(node, drawn) }
+  }
+
+  // The search and the folding are given just what was asked for.
+  claim before focus.nearest(source, from, reach, way, most) {
+    identical(source, @graph)
+      and @are_positions(from, suspects)
+      and reach == steps
+      and way == direction
+      and most == limit
+  }
+
+  claim before focus.foldable(source, chosen, holding) {
+    identical(source, @graph)
+      and @are_positions(holding, suspects)
+      and every at, name in @cluster_names.keys() { chosen.has(at + 1) == folded.has(name) }
+  }
+
+  // What's returned is the text of the picture that they lead to.
+  claim before focus.only(source, near) {
+    identical(source, @graph) and last focus.nearest returned found and found == near
+  }
+
+  claim before picture.of(source, boxes, part) {
+    identical(source, @graph)
+      and (last focus.foldable returned chosen and identical(chosen, boxes))
+      and (last focus.only returned made and identical(made, part))
+  }
+
+  claim before writer.write(drawn) { last picture.of returned made and identical(made, drawn) }
+  claim if succeeds { last writer.write returned text and text == result }
+
   if suspects.is_empty() { fail :no_suspects }
   if steps < 0 { fail :negative_steps }
   if limit is some(most) and most < 0 { fail :negative_limit }
@@ -218,7 +258,18 @@ pub fn Diagram.to_focused_dot(
   named = Set.of(folded.map(name => @container(name)))
 
   kept = focus.only(@graph, focus.nearest(@graph, starts, steps, direction, limit))
-  writer.write(picture.of(@graph, focus.foldable(@graph, named, starts), kept))
+  view = picture.of(@graph, focus.foldable(@graph, named, starts), kept)
+  prove every position in starts {
+    any shape in view.shapes {
+      shape.id == graph.node_id(position) and identical(shape.node, @graph.nodes[position])
+    }
+  }
+
+  prove every node in suspects {
+    @nodes.position(node) is some(position) and starts.has(position)
+  }
+
+  writer.write(view)
 }
 
 fn Diagram.draw(self, folded: Set<Size>) -> picture.Picture {
@@ -300,6 +351,12 @@ spec fn Diagram.stored(self, node: Node) -> graph.Node? {
 spec fn Diagram.is_drawn(self, node: Node, drawn: picture.Picture) -> Bool {
   any shape in drawn.shapes {
     @id_of(node) == shape.id and identical(@stored(node), some(shape.node))
+  }
+}
+
+spec fn Diagram.are_positions(self, positions: Set<Size>, nodes: [Node]) -> Bool {
+  every position: Size {
+    positions.has(position) == any node in nodes { @nodes.position(node) == position }
   }
 }
 

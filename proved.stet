@@ -1,7 +1,9 @@
 // Laws that compare several calls. This file is only here for its proofs.
 import ./core/escaping { escape_label, escape_value, quote }
-import ./core/graph { box_id, cluster_id, node_id }
+import ./core/folding { fold }
+import ./core/graph { Graph, box_id, cluster_id, marker_id, node_id, note_id }
 import ./core/label { Label, Point }
+import ./core/omitted { count_omitted }
 import ./core/reading { identifier, shown, text_of, values_are_paired }
 import ./dotgraph { Diagram }
 
@@ -16,6 +18,28 @@ pub proof fn positions_have_their_own_ids(a: Size, b: Size) {
   claim a == b
     or (node_id(a) != node_id(b) and box_id(a) != box_id(b) and cluster_id(a) != cluster_id(b))
   claim node_id(a) != box_id(b) and node_id(a) != cluster_id(b) and box_id(a) != cluster_id(b)
+}
+
+// Nor does a marker or the note share one with anything else.
+pub proof fn markers_have_their_own_ids(a: Size, b: Size) {
+  claim a == b or marker_id(a) != marker_id(b)
+  claim marker_id(a) != node_id(b) and marker_id(a) != box_id(b) and marker_id(a) != cluster_id(b)
+  claim note_id != node_id(a) and note_id != box_id(a) and note_id != cluster_id(a)
+  claim note_id != marker_id(a)
+}
+
+// A view's lines, boxes, markers and note add up to all the edges, whatever it keeps and folds.
+pub proof fn views_count_each_edge_once(graph: Graph, folded: Set<Size>, kept: List<Bool>) {
+  require kept.size == graph.nodes.size
+  claim if fold(graph, folded, kept) returns folding {
+    if count_omitted(graph, folding.boxes, kept) returns omitted {
+      folding.lines.sum(line => line.originals.size)
+          + folding.inner_edges.sum()
+          + omitted.crossings.values().sum()
+          + omitted.edges
+        == graph.edges.size
+    }
+  }
 }
 
 // Different fields of a record never have the same port.

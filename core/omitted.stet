@@ -26,6 +26,8 @@ pub fn count_omitted(graph: Graph, boxes: [Size?], kept: [Bool]) -> Omitted {
     any at in 0..graph.edges.size { crosses(graph, boxes, kept, at, crossing) }
   }
 
+  claim kept.has(false) or result.crossings.is_empty()
+
   // With the edges between kept nodes, that's every edge once.
   claim kept_edges(graph, kept, graph.edges.size) + result.crossings.values().sum() + result.edges
     == graph.edges.size

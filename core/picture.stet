@@ -2,9 +2,11 @@
 // labels and styles.
 import ./box_style { box_style, has_look_of }
 import ./focus { Kept, nest_is_kept }
-import ./folding { Anchor, Folding, Line, are_boxes, box_around, fits_in, fold, shows_end }
+import ./folding {
+  Anchor, Folding, Line, are_boxes, box_around, fits_in, fold, is_hidden, shows_end,
+}
 import ./graph { Cluster, Edge, End, Graph, Node, box_id, node_id, root }
-import ./omitted { Crossing, Omitted, count_omitted }
+import ./omitted { Crossing, Omitted, count_omitted, crosses }
 import ./style { Attributes }
 
 // A node to draw, which is one of the graph's or the box of a folded cluster.
@@ -35,6 +37,7 @@ pub type Picture {
 pub fn of(graph: Graph, folded: Set<Size>, kept: Kept) -> Picture {
   proved require kept.suits(graph)
   spec wanted = fold(graph, folded, kept.nodes)
+  spec missing = count_omitted(graph, wanted.boxes, kept.nodes)
 
   claim identical(result.clusters, graph.clusters) and result.is_open.size == graph.clusters.size
   claim every cluster, is_open in result.is_open {
@@ -53,6 +56,12 @@ pub fn of(graph: Graph, folded: Set<Size>, kept: Kept) -> Picture {
       == (kept.nodes[node] and box_around(graph, wanted.boxes, node) is none)
   }
 
+  claim every node in 0..graph.nodes.size {
+    if kept.nodes[node] and not is_hidden(graph, folded, node) {
+      any shape in result.shapes { shows_node(shape, graph, node) }
+    }
+  }
+
   claim result.arrows.size == wanted.lines.size
   claim every at, line in wanted.lines { shows_line(result.arrows[at], graph.edges, line) }
 
@@ -60,6 +69,17 @@ pub fn of(graph: Graph, folded: Set<Size>, kept: Kept) -> Picture {
   claim every arrow in result.arrows {
     has_id(result.shapes, shape_id(arrow.from)) and has_id(result.shapes, shape_id(arrow.to))
   }
+
+  // There's one marker for each crossing, and it's attached to something that's drawn.
+  claim result.markers.size == missing.crossings.size
+  claim every at, entry in missing.crossings.entry_list() {
+    result.markers[at].crossing == entry.key
+      and result.markers[at].label == counted(entry.value, "more edge")
+  }
+
+  claim every marker in result.markers { has_id(result.shapes, shape_id(marker.crossing.anchor)) }
+  claim is_note_of(result.note, missing)
+  claim if kept.is_everything() { result.markers.is_empty() and result.note is none }
 
   folding = fold(graph, folded, kept.nodes)
   drawn = shapes(graph, kept, folding)
@@ -75,6 +95,23 @@ pub fn of(graph: Graph, folded: Set<Size>, kept: Kept) -> Picture {
     spec edge = graph.edges[line.originals[0]]
     end_is_drawn(graph, kept, folding, drawn, line.from, edge.from)
     end_is_drawn(graph, kept, folding, drawn, line.to, edge.to)
+  }
+
+  prove every crossing, _ in omitted.crossings { has_id(drawn, shape_id(crossing.anchor)) } by {
+    prove every at, edge in graph.edges {
+      if crosses(graph, folding.boxes, kept.nodes, at, crossing) {
+        has_id(drawn, shape_id(crossing.anchor))
+      }
+    } by {
+      end_is_drawn(
+        graph,
+        kept,
+        folding,
+        drawn,
+        crossing.anchor,
+        if crossing.is_leaving { edge.from } else { edge.to },
+      )
+    }
   }
 
   Picture {
@@ -183,10 +220,14 @@ fn shared_style(style: Attributes, edges: [Edge], originals: [Size]) -> Attribut
 }
 
 fn marker(crossing: Crossing, edges: Int) -> Marker {
+  claim result.crossing == crossing and result.label == counted(edges, "more edge")
+
   Marker { crossing, label: edges.with_noun("more edge") }
 }
 
 fn note(omitted: Omitted) -> Text? {
+  claim is_note_of(result, omitted)
+
   if omitted.nodes == 0 { return none }
   "Not shown: {omitted.nodes.with_noun("node")}, {omitted.edges.with_noun("edge")}"
 }
@@ -288,6 +329,13 @@ spec fn shared_label(label: [u8], edges: [Edge], originals: [Size]) -> [u8] {
 spec fn shared_value(name: Text, value: Text?, edges: [Edge], originals: [Size]) -> Text? {
   is_shared = every at in originals { at < edges.size and edges[at].style.get(name) == value }
   if is_shared { value } else { none }
+}
+
+spec fn is_note_of(note: Text?, omitted: Omitted) -> Bool {
+  text = note else return omitted.nodes == 0
+  omitted.nodes != 0
+    and text
+      == "Not shown: " + counted(omitted.nodes, "node") + ", " + counted(omitted.edges, "edge")
 }
 
 spec fn counted(count: Int, noun: [u8]) -> [u8] {
