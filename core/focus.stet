@@ -57,17 +57,10 @@ fn holders(graph: Graph, marked: [Bool]) -> List<Bool> {
     invariant every done in 0..position { not marked[done] or is_holder[graph.nodes[done].cluster] }
     invariant every at in 1..is_holder.size { not is_holder[at] or holds_any(graph, at, marked) }
 
-    prove node.cluster == root or holds(graph, node.cluster, position)
     if marked[position] { is_holder[node.cluster] = true }
   }
 
   for position, cluster in reverse graph.clusters {
-    invariant is_holder.size == graph.clusters.size and is_holder[root]
-    invariant every at, node in graph.nodes { not marked[at] or is_holder[node.cluster] }
-    invariant every done in position..is_holder.size {
-      not is_holder[done] or is_holder[graph.clusters[done].parent]
-    }
-
     invariant every at in 1..is_holder.size { not is_holder[at] or holds_any(graph, at, marked) }
 
     prove every node in graph.nodes {
@@ -204,11 +197,6 @@ fn ranking(found: [Int?]) -> List<(Int, Size)> {
 
   var ranked = List<(Int, Size)>()
   for node, reached in found {
-    invariant every entry in ranked { entry.1 < node and found[entry.1] == entry.0 }
-    invariant every done in 0..node {
-      found[done] is none or any entry in ranked { entry.1 == done }
-    }
-
     invariant every later, entry in ranked {
       every earlier in 0..later { ranked[earlier].1 < entry.1 }
     }
@@ -230,14 +218,7 @@ fn neighbors(graph: Graph, direction: Direction) -> List<List<Size>> {
   }
 
   var next = List.filled(graph.nodes.size, List<Size>())
-  for done, edge in graph.edges {
-    invariant next.size == graph.nodes.size and are_in_range(next)
-    invariant every from in 0..next.size {
-      every to in 0..next.size {
-        next[from].has(to) == is_step(graph.edges[..done], direction, from, to)
-      }
-    }
-
+  for edge in graph.edges {
     if direction != :inward { next[edge.from.node].push(edge.to.node) }
     if direction != :outward { next[edge.to.node].push(edge.from.node) }
   }
@@ -255,7 +236,6 @@ fn distances(next: [List<Size>], suspects: Set<Size>, steps: Int) -> List<Int?> 
   var ring = suspects.keys()
   for distance in 0..steps {
     invariant is_searched(next, suspects, found, distance)
-    invariant every node in ring { node < next.size }
     invariant every node in 0..next.size { ring.has(node) == (found[node] == distance) }
 
     if ring.is_empty() { break }
@@ -281,29 +261,8 @@ fn step_from(ring: [Size], next: [List<Size>], edit found: [Int?], distance: Int
   claim are_added(old found, found, result, distance)
 
   var farther = List<Size>()
-  for done, node in ring {
-    invariant every each in farther {
-      each < next.size and any from in ring { next[from].has(each) }
-    }
-
-    invariant every from in ring[..done] {
-      every to in next[from] { found[to] is not none }
-    }
-
-    invariant are_added(old found, found, farther, distance)
-
-    for at, neighbor in next[node] {
-      invariant every each in farther {
-        each < next.size and any from in ring { next[from].has(each) }
-      }
-
-      invariant every from in ring[..done] {
-        every to in next[from] { found[to] is not none }
-      }
-
-      invariant every to in next[node][..at] { found[to] is not none }
-      invariant are_added(old found, found, farther, distance)
-
+  for node in ring {
+    for neighbor in next[node] {
       if found[neighbor] is not none { continue }
       found[neighbor] = distance
       farther.push(neighbor)

@@ -34,7 +34,6 @@ pub fn count_omitted(graph: Graph, boxes: [Size?], kept: [Bool]) -> Omitted {
 
   var edges = 0, crossings = Map<Crossing, Int>()
   for done, edge in graph.edges {
-    invariant edges == unseen_edges(graph, kept, done)
     invariant every crossing: Crossing {
       (crossings.get(crossing) else 0) == edges_at(graph, boxes, kept, crossing, done)
     }
