@@ -2,7 +2,8 @@
 
 A Stet package that writes your nodes, edges and nested clusters as DOT text, for Graphviz to draw.
 It assigns the identifiers, escapes the labels, moves common attributes into defaults, and can fold
-clusters into single boxes. It uses no ports, and sets no limits.
+clusters into single boxes or show just the part around a suspect. It uses no ports, and sets no
+limits.
 
 Add it with `stet add DIR local/dotgraph`, where DIR is this folder. That proves that it can't
 panic, which takes about half a minute the first time. To rely on that in your own program, write
@@ -28,6 +29,7 @@ fn main() {
 
   Console.print(diagram.to_dot())
   Console.print(diagram.to_folded_dot(["heap"]))
+  Console.print(diagram.to_focused_dot([:cell(0)], 1, :outward))
 }
 ```
 
@@ -42,7 +44,7 @@ digraph {
 }
 ```
 
-Save either one, and draw it with `dot -Tsvg list.dot -o list.svg`. demo/main.stet is a longer
+Save any of them, and draw it with `dot -Tsvg list.dot -o list.svg`. demo/main.stet is a longer
 example, which folds the clusters that you name:
 
     stet build demo/main.stet -o tmp/demo && tmp/demo orders
@@ -59,6 +61,7 @@ example, which folds the clusters that you name:
 | `has_node(node)`, `id_of(node)` | Says whether a node was added, and returns its identifier in the DOT text. |
 | `to_dot()` | Returns the DOT text. |
 | `to_folded_dot(names)` | Returns it with those clusters folded. The diagram isn't changed. |
+| `to_focused_dot(suspects, steps, direction?, limit?, folded?)` | Returns a view of just the nodes near the suspects. The diagram isn't changed. |
 | `Style(pairs)`, `Style.plain()`, `set(name, value)` | Makes or changes a set of Graphviz attributes. |
 
 Add a cluster before what's inside it, and nodes before their edges. A call fails with a `Problem`,
@@ -84,10 +87,48 @@ inside it.
   "calls (3 edges)" if they were all labeled "calls". It has the attributes that they all agree on.
 - Edges between visible nodes are left as they are.
 
+## Focused views
+
+The example's third text shows what's within one step outward of `:cell(0)`:
+
+```dot
+digraph {
+  more_0 [label="1 more edge", shape=plaintext];
+  more_1 [label="1 more edge", shape=plaintext];
+  not_shown [label="Not shown: 2 nodes, 1 edge", shape=plaintext];
+  subgraph cluster_1 {
+    node [color=blue, shape=record];
+    n1 [label="{{0|<p0_1>next}}"];
+    n2 [label="{{10|<p0_1>next}}"];
+    graph [label=heap];
+  }
+  more_0 -> n1 [style=dashed];
+  n2:p0_1 -> more_1 [style=dashed];
+  n1:p0_1 -> n2;
+  graph [label="A linked list"];
+}
+```
+
+- A node's distance is the fewest steps to it from any suspect. A step follows an edge if the
+  direction is `:outward`, goes against one if it's `:inward`, and may do either if it's `:both`,
+  which is the default.
+- The nodes within `steps` are kept. If there are more than `limit`, the nearest are, and a tie goes
+  to the one added first. Suspects count toward the limit, but are always kept.
+- Kept nodes, and all the edges between them, are drawn as in the whole picture. A cluster with no
+  kept node has neither a frame nor a box.
+- The edges from a node, a point or a box to left-out nodes become one dashed edge, to a marker that
+  counts them. Those that arrive from left-out nodes get another. The note counts the left-out
+  nodes, and the edges between them.
+- The clusters named in `folded` fold as above, except that one that holds a suspect stays open.
+  That changes no distance. A box counts only what's kept, as in "2 of 5 nodes, 1 edge".
+
+A view is refused if it has no suspect, names a node or a cluster that isn't there, or has negative
+steps or a negative limit.
+
 ## What's proved, and what's tested
 
-A diagram becomes a picture, which lists the nodes, boxes, frames and edges to draw. The writer then
-factors the picture's styles, escapes its texts, and puts the statements together.
+A diagram becomes a picture, which lists the nodes, boxes, frames, edges, markers and note to draw.
+The writer then factors the picture's styles, escapes its texts, and puts the statements together.
 
 Proved for every diagram:
 - **A call stores the node, cluster or edge that you gave it,** adds nothing else, and changes
@@ -98,6 +139,7 @@ Proved for every diagram:
   there. Different fields of a record have different ports.
 - **Different nodes have different identifiers,** whatever their labels, and no node's identifier is
   also a box's or a cluster's. They're the ones in the picture, and the ones that `id_of` returns.
+  The identifiers for markers and the note differ from all of those, and from each other.
 - **Folding hides just what's in the clusters that you named.** The picture has every other node
   once, and one box for each outermost folded cluster, where that cluster was. The box's label has
   the number of nodes inside it, and of the edges with both ends inside it.
@@ -105,6 +147,15 @@ Proved for every diagram:
   the picture, whose ends are its own nodes and points, or else the boxes around them. Those ends
   are in the picture too. Rerouted edges with the same ends are always combined, with the label,
   count and attributes described above, and edges between visible nodes never are.
+- **A view keeps the nearest nodes.** Each suspect is drawn as itself. No node is kept beyond your
+  steps, or left out while a farther one is kept, and a tie goes to the one added first. Only
+  suspects exceed the limit, and a node within the steps is only left out if the limit is reached.
+  A view is refused for just the reasons above.
+- **A view accounts for each node and each edge exactly once.** The two points about folding hold
+  for its kept nodes and the edges between them, with the named clusters that hold no suspect. Only
+  clusters that hold a kept node have a frame or a box. An edge with one end left out is counted by
+  the one marker for its other end and its direction. The note counts the other nodes and edges, and
+  is there just if a node is left out.
 - **A box has its cluster's font, `penwidth`, tooltip and link,** and never has the style `invis`.
 - **Factoring defaults changes no style.** Looking up any attribute of a node or an edge, first in
   its own settings and then in the defaults around it, gives the value that it had, or nothing if it
@@ -120,17 +171,21 @@ The claims about `Diagram`'s own methods are checked with Int as the type of the
 them with the demo's type too. The code behind those methods doesn't depend on the type.
 
 The proofs stop at the picture, the factored styles and each escaped text. These are only tested:
-- **Putting the statements together:** that each frame, node and edge of the picture is written
-  once, in its place and with its own settings, and that each text gets the right kind of escaping.
+- **Putting the statements together:** that each frame, node, edge, marker and note of the picture
+  is written once, in its place and with its own settings, and that each text gets the right kind of
+  escaping.
+- That markers, their edges and the note take no style. They rely on coming before the defaults.
 - How a record's fields are laid out in rows, that each gets its own port there, and that the spaces
   in a field are kept.
 - A box's colors and line style, the diagram's title and style, and which values become defaults.
 - Which `Problem` a refusal gives, and which records are accepted.
 
-The tests read the text back and compare it with a plain model, on generated diagrams, hostile texts
-and records of 300 fields. They compare how a box and its cluster's frame would be painted, for each
-mix of colors. test/large.stet writes 200,000 nodes and 600,000 edges, which takes about a second
-and 750 MB, and checks their identifiers, frames, ends and counts.
+The tests read the text back and compare it with a plain model, on generated diagrams and views,
+hostile texts and records of 300 fields. They compare how a box and its cluster's frame would be
+painted, for each mix of colors. test/large.stet writes 200,000 nodes and 600,000 edges, which takes
+about a second and 750 MB, and checks their identifiers, frames, ends and counts. It checks views of
+them too. Finding what to keep takes about a tenth of a second, however many steps are allowed, and
+the rest of a view's time goes by how much it draws.
 
 The tests' DOT reader and rules for painting, and the reader that the proofs use in
 core/reading.stet, are all written from Graphviz's rules. The output hasn't yet been run through
