@@ -1,7 +1,11 @@
 # Notes
 
 ## Open questions
-None.
+- What should a highlight's `shape`, such as `doubleoctagon`, do to a record? The ticket says that
+  the highlight's value wins, but only `record` and `Mrecord` have fields for an edge to attach to,
+  and rule 6 outranks the ticket. So a record with an edge at one of its points keeps its own shape,
+  and takes the rest of the highlight. Any other record takes the shape, and shows its fields as
+  lines of text. Would you rather have every record keep its shape, or have such a view refused?
 
 ## Rules that must always hold
 1. Moving attributes into defaults never changes how any of my nodes or edges is styled.
@@ -18,6 +22,8 @@ None.
    combined edge, box, marker or note.
 9. Every suspect is drawn as itself. No node is kept beyond my steps, or left out while a farther
    one is kept.
+10. Only suspects take a view's highlight. Everything else in the view is styled just as it is
+    without one.
 
 ## Other rules
 - The same calls always give the same text.
@@ -45,5 +51,9 @@ None.
 - Markers and the note have the shape `plaintext`. Their counts have commas, as a box's do.
 - An edge between a box's kept node and a left-out node of the same cluster is counted in that box's
   marker, and not in the box.
+- A record keeps its shape under a highlight even if the edges at its points are only counted in
+  markers, since a marker attaches to the point too.
+- A highlight is laid on before the defaults are chosen. So it can change which attributes are
+  written on other nodes, though never which ones they have.
 - A view with 200,000 nodes and 600,000 edges takes about as long as the whole picture at most,
   however many steps it allows.
