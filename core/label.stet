@@ -17,10 +17,23 @@ pub fn Point.id(self) -> Text { "p{@row}_{@column}" }
 // Graphviz reads the label of a node that has one of these shapes as fields, and no other label.
 pub fn is_record_shape(shape: Str) -> Bool { shape == "record" or shape == "Mrecord" }
 
+fn has_fields(style: Attributes) -> Bool {
+  style.get("shape") is some(shape) and is_record_shape(shape)
+}
+
 // Returns the label that shows a text as it is, whichever shape the style has.
 pub fn of_text(text: Str, style: Attributes) -> Label {
-  is_record = style.get("shape") is some(shape) and is_record_shape(shape)
-  if is_record { :rows([[Field { text }]]) } else { :text(text) }
+  if has_fields(style) { :rows([[Field { text }]]) } else { :text(text) }
+}
+
+// Returns the label that shows the same texts in another style. If its shape has no fields, each
+// row becomes a line, and the attachment points are lost.
+pub fn Label.fitted_to(self, style: Attributes) -> Label {
+  match self {
+    :text(text) => of_text(text, style)
+    :rows(_) if has_fields(style) => self
+    :rows(rows) => :text(rows.map(row => row.map(field => field.text).join(" | ")).join("\n"))
+  }
 }
 
 // Returns the attachment points in some rows, by name.
