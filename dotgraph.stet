@@ -8,6 +8,7 @@ must terminate
 import ./core/focus
 import ./core/folding
 import ./core/graph
+import ./core/highlight as highlights { Highlight }
 import ./core/label as labels
 import ./core/picture
 import ./core/problem
@@ -174,7 +175,7 @@ pub fn Diagram.to_dot(self) -> Text {
   }
 
   // What's returned is the text of this diagram's picture, with nothing folded.
-  claim before picture.of(source, folded, kept) {
+  claim before picture.of(source, folded, kept, _) {
     identical(source, @graph) and folded.is_empty() and kept.is_everything()
   }
 
@@ -188,12 +189,12 @@ pub fn Diagram.to_dot(self) -> Text {
 // inside another, only the outer box is drawn. The diagram itself isn't changed.
 pub fn Diagram.to_folded_dot(self, clusters: [Text]) -> Text fails Problem {
   claim fails == clusters.any(name => not @cluster_names.has(name))
-  claim before picture.of(_, folded, _) {
+  claim before picture.of(_, folded, _, _) {
     every at, name in @cluster_names.keys() { folded.has(at + 1) == clusters.has(name) }
   }
 
   // What's returned is the text of this diagram's picture, with just those clusters folded.
-  claim before picture.of(source, _, kept) { identical(source, @graph) and kept.is_everything() }
+  claim before picture.of(source, _, kept, _) { identical(source, @graph) and kept.is_everything() }
   claim before writer.write(drawn) { last picture.of returned made and identical(made, drawn) }
   claim if succeeds { last writer.write returned text and text == result }
 
@@ -202,7 +203,8 @@ pub fn Diagram.to_folded_dot(self, clusters: [Text]) -> Text fails Problem {
 
 // Returns the DOT text of just the nodes that are within some steps of the suspects. If there are
 // more than the limit, the nearest are kept. The named clusters are folded, apart from those that
-// hold a suspect. The diagram itself isn't changed.
+// hold a suspect. The highlight is laid over each suspect's own style, though a record with an edge
+// at one of its points only takes a shape that has fields. The diagram itself isn't changed.
 pub fn Diagram.to_focused_dot(
   self,
   suspects: [Node],
@@ -210,6 +212,7 @@ pub fn Diagram.to_focused_dot(
   direction: Direction = :both,
   limit: Int? = none,
   folded: [Text] = [],
+  highlight: Style = Style.plain(),
 ) -> Text fails Problem {
   claim fails
     == (suspects.is_empty()
@@ -242,7 +245,7 @@ pub fn Diagram.to_focused_dot(
     identical(source, @graph) and last focus.nearest returned found and found == near
   }
 
-  claim before picture.of(source, boxes, part) {
+  claim before picture.of(source, boxes, part, _) {
     identical(source, @graph)
       and (last focus.foldable returned chosen and identical(chosen, boxes))
       and (last focus.only returned made and identical(made, part))
@@ -258,7 +261,8 @@ pub fn Diagram.to_focused_dot(
   named = Set.of(folded.map(name => @container(name)))
 
   kept = focus.only(@graph, focus.nearest(@graph, starts, steps, direction, limit))
-  view = picture.of(@graph, focus.foldable(@graph, named, starts), kept)
+  overlay = Highlight(@graph, starts, highlight.attributes)
+  view = picture.of(@graph, focus.foldable(@graph, named, starts), kept, overlay)
   prove every position in starts {
     any shape in view.shapes {
       shape.id == graph.node_id(position) and identical(shape.node, @graph.nodes[position])
@@ -278,7 +282,7 @@ fn Diagram.draw(self, folded: Set<Size>) -> picture.Picture {
     @is_drawn(node, result) == not folding.is_hidden(@graph, folded, position)
   }
 
-  picture.of(@graph, folded, focus.everything(@graph))
+  picture.of(@graph, folded, focus.everything(@graph), Highlight {})
 }
 
 fn Diagram.container(self, inside: Str?) -> Size fails Problem {

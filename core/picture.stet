@@ -6,6 +6,7 @@ import ./folding {
   Anchor, Folding, Line, are_boxes, box_around, fits_in, fold, is_hidden, shows_end,
 }
 import ./graph { Cluster, Edge, End, Graph, Node, box_id, node_id, root }
+import ./highlight { Highlight }
 import ./omitted { Crossing, Omitted, count_omitted, crosses }
 import ./style { Attributes }
 
@@ -34,7 +35,7 @@ pub type Picture {
   // Each shape is inside a frame that's drawn, or at the top level.
   claim every shape in @shapes { @is_open.get(shape.node.cluster) == true }
 
-pub fn of(graph: Graph, folded: Set<Size>, kept: Kept) -> Picture {
+pub fn of(graph: Graph, folded: Set<Size>, kept: Kept, highlight: Highlight) -> Picture {
   proved require kept.suits(graph)
   spec wanted = fold(graph, folded, kept.nodes)
   spec missing = count_omitted(graph, wanted.boxes, kept.nodes)
@@ -82,7 +83,7 @@ pub fn of(graph: Graph, folded: Set<Size>, kept: Kept) -> Picture {
   claim if kept.is_everything() { result.markers.is_empty() and result.note is none }
 
   folding = fold(graph, folded, kept.nodes)
-  drawn = shapes(graph, kept, folding)
+  drawn = shapes(graph, kept, folding, highlight)
   omitted = count_omitted(graph, folding.boxes, kept.nodes)
 
   // The box around a kept node is one of its clusters, and so is kept too.
@@ -128,7 +129,7 @@ pub fn of(graph: Graph, folded: Set<Size>, kept: Kept) -> Picture {
   }
 }
 
-fn shapes(graph: Graph, kept: Kept, folding: Folding) -> List<Shape> {
+fn shapes(graph: Graph, kept: Kept, folding: Folding, highlight: Highlight) -> List<Shape> {
   proved require kept.suits(graph), folding.boxes.size == graph.clusters.size
   proved require folding.inner_edges.size == graph.clusters.size
   proved require every at in 0..graph.clusters.size { fits_in(graph.clusters, folding.boxes, at) }
@@ -151,7 +152,7 @@ fn shapes(graph: Graph, kept: Kept, folding: Folding) -> List<Shape> {
       inner_nodes[box] += 1
       if kept.nodes[position] { kept_nodes[box] += 1 }
     } else if kept.nodes[position] {
-      drawn.push(Shape { id: node_id(position), node })
+      drawn.push(Shape { id: node_id(position), node: highlight.laid_over(position, node) })
     }
   }
 
