@@ -96,6 +96,36 @@ fn expect_folded_round_trip(text: Str, drawn: Str) {
   }
 }
 
+// A highlight's shape can make a record of a node that wasn't one, or the reverse.
+fn expect_highlighted_round_trip(text: Str, drawn: Str) {
+  var diagram = Diagram<Int>.new()
+  diagram.add_node(0, text)
+  diagram.add_node(1, text, Style([("shape", "record")]))
+  diagram.add_record(2, [[Field { text }]])
+  for shape in ["record", "Mrecord", "box", ""] {
+    highlight = Style([("shape", shape), ("xlabel", text)])
+    drawing = read_dot(diagram.to_focused_dot([0, 1, 2], 0, highlight: highlight))
+    expect drawing.nodes.size == 3
+    for _, node in drawing.nodes {
+      expect node.settings.size == 3 and node.settings["shape"] == shape
+      expect shown(node.settings["xlabel"]) == drawn
+      if shape.ends_with("record") {
+        expect read_record(node.settings["label"]) == [:group([:cell("", drawn)])]
+      } else {
+        expect shown(node.settings["label"]) == drawn
+      }
+    }
+  }
+}
+
+test "every two pieces read back from a suspect, whatever shape its highlight gives it" {
+  for a in Piece.all {
+    for b in Piece.all {
+      expect_highlighted_round_trip(a.written + b.written, a.drawn + b.drawn)
+    }
+  }
+}
+
 test "every two pieces read back from each kind of attribute, and from what folding draws" {
   for a in Piece.all {
     for b in Piece.all {
@@ -138,6 +168,7 @@ test "any text reads back" (text: Text) {
 
   expect_round_trip(text, drawn)
   expect_values_round_trip(text, drawn)
+  expect_highlighted_round_trip(text, drawn)
 }
 
 test "a text that's written in several pieces reads back" {

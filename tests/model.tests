@@ -8,13 +8,26 @@ import ./reader { Arrow, Drawing, Part, Settings, read_dot, read_record, shown }
 type Value = red | blue
 type Look { color: Value?, fontname: Value? }
 type Side = left | right
+type Highlight { look: Look, shape: Outline? }
+
+table Outline    | shape: Str {
+  octagon        | "octagon"
+  rounded_record | "Mrecord"
+}
 
 // Each u8 picks one of the clusters or nodes that there are.
 type ClusterPlan { parent: u8, look: Look, is_folded: Bool }
 type NodePlan { cluster: u8, look: Look }
 type EdgePlan { from: u8, to: u8, from_side: Side?, to_side: Side?, label: Value?, look: Look }
 type Plan { clusters: List<ClusterPlan>, nodes: List<NodePlan>, edges: List<EdgePlan> }
-type View { suspects: List<u8>, steps: Size, direction: Direction, limit: Size? }
+
+type View {
+  suspects: List<u8>,
+  steps: Size,
+  direction: Direction,
+  limit: Size?,
+  highlight: Highlight,
+}
 
 fn Look.pairs(self) -> List<(Str, Str)> {
   var pairs = List<(Str, Str)>()
@@ -243,6 +256,7 @@ fn expect_faithful_view(take plan: Plan, view: View) {
     plan.folded_names(),
   )
   var drawing = read_dot(dot)
+  expect_highlighted(plan, view, diagram, drawing)
   expect edges_accounted_for(without_marker_edges(drawing)) == plan.edges.size
   for suspect in suspects { expect drawing.nodes.has(diagram.id_of(suspect) else "") }
 
@@ -263,6 +277,34 @@ fn expect_faithful_view(take plan: Plan, view: View) {
   expect_nodes(plan, kept, diagram, drawing)
   expect_clusters(plan, kept, is_view: true, drawing)
   expect_edges(plan, diagram, drawing)
+}
+
+// With its highlight, a view is the same drawing but for its suspects' settings.
+fn expect_highlighted(plan: Plan, view: View, diagram: Diagram<Int>, plain: Drawing) {
+  suspects = view.suspects.map(pick => plan.node(pick))
+  var wanted = copy plain
+  for suspect in suspects {
+    edit settings = wanted.nodes["n{suspect}"].settings
+    for (name, value) in view.highlight.look.pairs() { settings[name] = value }
+    if view.highlight.shape == :rounded_record { settings["shape"] = "Mrecord" }
+    if view.highlight.shape == :octagon and not plan.has_edge_at_a_side(suspect) {
+      settings["shape"] = "octagon"
+      settings["label"] = "left | right"
+    }
+  }
+
+  var highlight = Style(view.highlight.look.pairs())
+  if view.highlight.shape is some(outline) { highlight.set("shape", outline.shape) }
+  folded = plan.folded_names()
+  dot = diagram.to_focused_dot(suspects, view.steps, view.direction, view.limit, folded, highlight)
+  expect read_dot(dot) == wanted
+}
+
+fn Plan.has_edge_at_a_side(self, node: Int) -> Bool {
+  @edges.any(edge => {
+    (@node(edge.from) == node and edge.from_side is not none)
+      or (@node(edge.to) == node and edge.to_side is not none)
+  })
 }
 
 fn is_bare(settings: Settings) -> Bool { settings["shape"] == "plaintext" }
@@ -339,13 +381,17 @@ test "busy diagrams with similar styles are drawn as the spec says" {
 
 // With few suspects, few steps and a low limit, most of these leave something out.
 test "narrow views of busy diagrams are drawn as the model says" {
-  var rng = random.new(11)
+  var rng = random.new(11), highlight_rng = random.new(13)
   for _ in 0..600 {
     view = View {
       suspects: List.filled_by(1 + rng.below(2), _ => byte(edit rng)),
       steps: rng.below(4),
       direction: Direction.all[rng.below(3)],
       limit: if rng.below(2) == 0 { rng.below(9) } else { none },
+      highlight: Highlight {
+        look: usual_look(edit highlight_rng),
+        shape: Outline.all.get(highlight_rng.below(3)),
+      },
     }
 
     expect_faithful_view(busy_plan(edit rng), view)
