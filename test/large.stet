@@ -123,6 +123,32 @@ fn check_view(diagram: Diagram<Int>, limit: Int, folded: [Text]) {
   check_frames(dot)
 }
 
+// The suspects are the multiples of `spacing`. Every node has an edge at a point, so it's still a
+// record.
+fn check_highlight(diagram: Diagram<Int>, spacing: Int) {
+  suspects = List.filled_by(nodes.ceil_div(spacing), n => n * spacing)
+  highlight = Style([("shape", "octagon"), ("penwidth", "3")])
+  start = Clock.monotonic()
+  dot = diagram.to_focused_dot(suspects, 1_000_000_000, highlight: highlight)
+  Console.print("highlighted {suspects.size} suspects in {Clock.monotonic() - start}")
+  if dot.contains("octagon") { panic("a record lost its fields") }
+  check_identifiers(diagram, dot)
+  check_edges(diagram, dot)
+
+  var is_default: List<Bool> = [false]  // For each open frame, whether `penwidth` is a default.
+  for line in dot.lines() {
+    is_thick = line.contains("penwidth=3") or is_default.last() == true
+    match line.words().first() else panic("a blank line") {
+      "subgraph" => is_default.push(is_thick)
+      "node" => is_default[is_default.size - 1] = is_thick
+      "}" => _ = is_default.pop()
+      else => if number_between(line, "object ", "|") is some(n) {
+        if is_thick != (n % spacing == 0) { panic("wrongly highlighted or not: {line}") }
+      }
+    }
+  }
+}
+
 // Each node is a step farther and a cluster deeper than the last, so a search that went over the
 // edges at each step, or up through the clusters from each node, would never finish.
 fn check_deep_chain() {
@@ -161,5 +187,6 @@ fn main() {
 
   for limit in [100, nodes / 2, nodes - 1] { check_view(diagram, limit, []) }
   check_view(diagram, nodes / 2, every_cluster)
+  for spacing in [1, 3] { check_highlight(diagram, spacing) }
   check_deep_chain()
 }
