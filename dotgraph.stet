@@ -32,6 +32,8 @@ pub type Diagram<Node: Key + Copy + Owned> {
   claim @nodes.size == @graph.nodes.size and @cluster_names.size + 1 == @graph.clusters.size
   // The name of a point leads to the field that has that name, in that node.
   claim every key, point in @points { @graph.name_of_point(key.0, point) == key.1 }
+  // A label has fields just if its node's shape does.
+  claim every node in @graph.nodes { (node.label is :rows(_)) == labels.has_fields(node.style) }
   // No call changes what has been added, or gives a node another identifier.
   claim every pub method { @extends(old self) }
 
@@ -175,8 +177,11 @@ pub fn Diagram.to_dot(self) -> Text {
   }
 
   // What's returned is the text of this diagram's picture, with nothing folded.
-  claim before picture.of(source, folded, kept, _) {
-    identical(source, @graph) and folded.is_empty() and kept.is_everything()
+  claim before picture.of(source, folded, kept, overlay) {
+    identical(source, @graph)
+      and folded.is_empty()
+      and kept.is_everything()
+      and overlay.suspects.is_empty()
   }
 
   claim before writer.write(drawn) { last picture.of returned made and identical(made, drawn) }
@@ -194,7 +199,10 @@ pub fn Diagram.to_folded_dot(self, clusters: [Text]) -> Text fails Problem {
   }
 
   // What's returned is the text of this diagram's picture, with just those clusters folded.
-  claim before picture.of(source, _, kept, _) { identical(source, @graph) and kept.is_everything() }
+  claim before picture.of(source, _, kept, overlay) {
+    identical(source, @graph) and kept.is_everything() and overlay.suspects.is_empty()
+  }
+
   claim before writer.write(drawn) { last picture.of returned made and identical(made, drawn) }
   claim if succeeds { last writer.write returned text and text == result }
 
@@ -221,8 +229,29 @@ pub fn Diagram.to_focused_dot(
       or steps < 0
       or (limit else 0) < 0)
 
+  // Each suspect is drawn as itself, under the highlight.
   claim before writer.write(drawn) {
-    every node in suspects { @is_drawn(node, drawn) }
+    last Highlight.new returned made
+      and every node in suspects { @is_drawn_under(made, node, drawn) }
+  }
+
+  claim before writer.write(drawn) {
+    not highlight.attributes.is_empty() or every node in suspects { @is_drawn(node, drawn) }
+  }
+
+  // No other node takes anything from it.
+  claim before writer.write(drawn) {
+    every position, node in @nodes.keys() {
+      suspects.has(node) or every shape in drawn.shapes {
+        shape.id != graph.node_id(position) or identical(shape.node, @graph.nodes[position])
+      }
+    }
+  }
+
+  claim before Highlight.new(source, chosen, attributes) {
+    identical(source, @graph)
+      and @are_positions(chosen, suspects)
+      and identical(attributes, highlight.attributes)
   }
 
   // The search and the folding are given just what was asked for.
@@ -245,10 +274,11 @@ pub fn Diagram.to_focused_dot(
     identical(source, @graph) and last focus.nearest returned found and found == near
   }
 
-  claim before picture.of(source, boxes, part, _) {
+  claim before picture.of(source, boxes, part, laid) {
     identical(source, @graph)
       and (last focus.foldable returned chosen and identical(chosen, boxes))
       and (last focus.only returned made and identical(made, part))
+      and (last Highlight.new returned given and identical(given, laid))
   }
 
   claim before writer.write(drawn) { last picture.of returned made and identical(made, drawn) }
@@ -265,13 +295,16 @@ pub fn Diagram.to_focused_dot(
   view = picture.of(@graph, focus.foldable(@graph, named, starts), kept, overlay)
   prove every position in starts {
     any shape in view.shapes {
-      shape.id == graph.node_id(position) and identical(shape.node, @graph.nodes[position])
+      shape.id == graph.node_id(position)
+        and overlay.shows(shape.node, position, @graph.nodes[position])
     }
   }
 
   prove every node in suspects {
     @nodes.position(node) is some(position) and starts.has(position)
   }
+
+  prove every position, node in @nodes.keys() { suspects.has(node) or not starts.has(position) }
 
   writer.write(view)
 }
@@ -304,6 +337,7 @@ fn Diagram.place(
   take attributes: style.Attributes,
   inside: Str?,
 ) -> Size fails Problem {
+  proved require (label is :rows(_)) == labels.has_fields(attributes)
   claim if succeeds { @has_node(old node) }
 
   if @nodes.has(node) { fail :duplicate_node }
@@ -355,6 +389,19 @@ spec fn Diagram.stored(self, node: Node) -> graph.Node? {
 spec fn Diagram.is_drawn(self, node: Node, drawn: picture.Picture) -> Bool {
   any shape in drawn.shapes {
     @id_of(node) == shape.id and identical(@stored(node), some(shape.node))
+  }
+}
+
+spec fn Diagram.is_drawn_under(
+  self,
+  highlight: Highlight,
+  node: Node,
+  drawn: picture.Picture,
+) -> Bool {
+  position = @nodes.position(node) else return false
+  stored = @stored(node) else return false
+  any shape in drawn.shapes {
+    @id_of(node) == shape.id and highlight.shows(shape.node, position, stored)
   }
 }
 

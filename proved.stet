@@ -1,10 +1,12 @@
 // Laws that compare several calls. This file is only here for its proofs.
 import ./core/escaping { escape_label, escape_value, quote }
 import ./core/folding { fold }
-import ./core/graph { Graph, box_id, cluster_id, marker_id, node_id, note_id }
+import ./core/graph { End, Graph, Node, box_id, cluster_id, marker_id, node_id, note_id }
+import ./core/highlight { Highlight }
 import ./core/label { Label, Point }
 import ./core/omitted { count_omitted }
 import ./core/reading { identifier, shown, text_of, values_are_paired }
+import ./core/style { Attributes }
 import ./dotgraph { Diagram }
 
 // Different nodes never share an identifier, whatever their labels are.
@@ -40,6 +42,37 @@ pub proof fn views_count_each_edge_once(graph: Graph, folded: Set<Size>, kept: L
         == graph.edges.size
     }
   }
+}
+
+// No highlight takes away the field that an edge is attached to.
+pub proof fn highlights_keep_attached_fields(
+  graph: Graph,
+  suspects: Set<Size>,
+  style: Attributes,
+  end: End,
+) {
+  require end.point is not none, any edge in graph.edges { edge.from == end or edge.to == end }
+  require end.node < graph.nodes.size
+
+  spec node = graph.nodes[end.node]
+
+  require node.label is :rows(_) and is_read_as_fields(node)
+
+  claim if Highlight(graph, suspects, style).laid_over(end.node, node) returns drawn {
+    identical(drawn.label, node.label) and is_read_as_fields(drawn)
+  }
+}
+
+// Nor does one get a text read as fields, or the syntax of fields shown as text.
+pub proof fn highlights_keep_labels_readable(highlight: Highlight, position: Size, node: Node) {
+  require (node.label is :rows(_)) == is_read_as_fields(node)
+  claim if highlight.laid_over(position, node) returns drawn {
+    (drawn.label is :rows(_)) == is_read_as_fields(drawn)
+  }
+}
+
+spec fn is_read_as_fields(node: Node) -> Bool {
+  node.style.get("shape") == "record" or node.style.get("shape") == "Mrecord"
 }
 
 // Different fields of a record never have the same port.

@@ -17,7 +17,7 @@ pub fn Point.id(self) -> Text { "p{@row}_{@column}" }
 // Graphviz reads the label of a node that has one of these shapes as fields, and no other label.
 pub fn is_record_shape(shape: Str) -> Bool { shape == "record" or shape == "Mrecord" }
 
-fn has_fields(style: Attributes) -> Bool {
+pub fn has_fields(style: Attributes) -> Bool {
   style.get("shape") is some(shape) and is_record_shape(shape)
 }
 
@@ -29,6 +29,11 @@ pub fn of_text(text: Str, style: Attributes) -> Label {
 // Returns the label that shows the same texts in another style. If its shape has no fields, each
 // row becomes a line, and the attachment points are lost.
 pub fn Label.fitted_to(self, style: Attributes) -> Label {
+  // It's escaped as fields just if Graphviz will read it as fields.
+  claim (result is :rows(_)) == has_fields(style)
+  claim if (self is :rows(_)) == has_fields(style) { identical(result, self) }
+  claim if self is :text(text) { result.is_just(text) }
+
   match self {
     :text(text) => of_text(text, style)
     :rows(_) if has_fields(style) => self

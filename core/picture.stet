@@ -45,7 +45,7 @@ pub fn of(graph: Graph, folded: Set<Size>, kept: Kept, highlight: Highlight) -> 
     is_open == (kept.clusters[cluster] and wanted.boxes[cluster] is none)
   }
 
-  claim are_shapes_of(graph, kept, wanted, result.shapes)
+  claim are_shapes_of(graph, kept, wanted, highlight, result.shapes)
 
   // Graphviz would merge two shapes that had the same identifier.
   claim every later, shape in result.shapes {
@@ -59,7 +59,14 @@ pub fn of(graph: Graph, folded: Set<Size>, kept: Kept, highlight: Highlight) -> 
 
   claim every node in 0..graph.nodes.size {
     if kept.nodes[node] and not is_hidden(graph, folded, node) {
-      any shape in result.shapes { shows_node(shape, graph, node) }
+      any shape in result.shapes { shows_node(shape, graph, highlight, node) }
+    }
+  }
+
+  // Only suspects take the highlight.
+  claim every position, node in graph.nodes {
+    highlight.suspects.has(position) or every shape in result.shapes {
+      shape.id != node_id(position) or identical(shape.node, node)
     }
   }
 
@@ -94,8 +101,8 @@ pub fn of(graph: Graph, folded: Set<Size>, kept: Kept, highlight: Highlight) -> 
     has_id(drawn, shape_id(line.from)) and has_id(drawn, shape_id(line.to))
   } by {
     spec edge = graph.edges[line.originals[0]]
-    end_is_drawn(graph, kept, folding, drawn, line.from, edge.from)
-    end_is_drawn(graph, kept, folding, drawn, line.to, edge.to)
+    end_is_drawn(graph, kept, folding, highlight, drawn, line.from, edge.from)
+    end_is_drawn(graph, kept, folding, highlight, drawn, line.to, edge.to)
   }
 
   prove every crossing, _ in omitted.crossings { has_id(drawn, shape_id(crossing.anchor)) } by {
@@ -108,6 +115,7 @@ pub fn of(graph: Graph, folded: Set<Size>, kept: Kept, highlight: Highlight) -> 
         graph,
         kept,
         folding,
+        highlight,
         drawn,
         crossing.anchor,
         if crossing.is_leaving { edge.from } else { edge.to },
@@ -133,7 +141,7 @@ fn shapes(graph: Graph, kept: Kept, folding: Folding, highlight: Highlight) -> L
   proved require kept.suits(graph), folding.boxes.size == graph.clusters.size
   proved require folding.inner_edges.size == graph.clusters.size
   proved require every at in 0..graph.clusters.size { fits_in(graph.clusters, folding.boxes, at) }
-  claim are_shapes_of(graph, kept, folding, result)
+  claim are_shapes_of(graph, kept, folding, highlight, result)
 
   var drawn = List<Shape>()
   var inner_nodes = List.filled(graph.clusters.size, 0), kept_nodes = copy inner_nodes
@@ -145,7 +153,7 @@ fn shapes(graph: Graph, kept: Kept, folding: Folding, highlight: Highlight) -> L
 
     invariant drawn.size == visible_nodes(graph, kept, folding, position).size
     invariant every at, done in visible_nodes(graph, kept, folding, position) {
-      shows_node(drawn[at], graph, done)
+      shows_node(drawn[at], graph, highlight, done)
     }
 
     if folding.boxes[node.cluster] is some(box) {
@@ -241,11 +249,17 @@ spec fn has_id(shapes: [Shape], id: [u8]) -> Bool {
 
 // There's one shape for each kept node that no box hides, then one for each kept box, and there are
 // no others.
-spec fn are_shapes_of(graph: Graph, kept: Kept, folding: Folding, shapes: [Shape]) -> Bool {
+spec fn are_shapes_of(
+  graph: Graph,
+  kept: Kept,
+  folding: Folding,
+  highlight: Highlight,
+  shapes: [Shape],
+) -> Bool {
   nodes = visible_nodes(graph, kept, folding, graph.nodes.size)
   boxes = drawn_boxes(kept, folding, graph.clusters.size)
   shapes.size == nodes.size + boxes.size
-    and (every at, node in nodes { shows_node(shapes[at], graph, node) })
+    and (every at, node in nodes { shows_node(shapes[at], graph, highlight, node) })
     and every at, box in boxes {
       shows_box(shapes[nodes.size + at], graph, kept, folding, box)
     }
@@ -276,10 +290,10 @@ spec fn kept_in(graph: Graph, kept: Kept, folding: Folding, box: Int, end: Int) 
   })
 }
 
-spec fn shows_node(shape: Shape, graph: Graph, node: Int) -> Bool {
+spec fn shows_node(shape: Shape, graph: Graph, highlight: Highlight, node: Int) -> Bool {
   0 <= node < graph.nodes.size
     and shape.id == "n" + signed_decimal(node)
-    and identical(shape.node, graph.nodes[node])
+    and highlight.shows(shape.node, node, graph.nodes[node])
 }
 
 spec fn shows_box(shape: Shape, graph: Graph, kept: Kept, folding: Folding, box: Int) -> Bool {
@@ -368,11 +382,12 @@ proof fn end_is_drawn(
   graph: Graph,
   kept: Kept,
   folding: Folding,
+  highlight: Highlight,
   shapes: [Shape],
   anchor: Anchor,
   end: End,
 ) {
-  require are_shapes_of(graph, kept, folding, shapes)
+  require are_shapes_of(graph, kept, folding, highlight, shapes)
   require every at in 0..graph.clusters.size { fits_in(graph.clusters, folding.boxes, at) }
   require are_boxes_kept(graph, kept, folding), kept.nodes.get(end.node) == true
   require end.node < graph.nodes.size, shows_end(graph, folding.boxes, anchor, end)
