@@ -29,7 +29,8 @@ fn main() {
 
   Console.print(diagram.to_dot())
   Console.print(diagram.to_folded_dot(["heap"]))
-  Console.print(diagram.to_focused_dot([:cell(0)], 1, :outward))
+  thick_red = Style([("color", "red"), ("penwidth", "3")])
+  Console.print(diagram.to_focused_dot([:cell(0)], 1, :outward, highlight: thick_red))
 }
 ```
 
@@ -61,7 +62,7 @@ example, which folds the clusters that you name:
 | `has_node(node)`, `id_of(node)` | Says whether a node was added, and returns its identifier in the DOT text. |
 | `to_dot()` | Returns the DOT text. |
 | `to_folded_dot(names)` | Returns it with those clusters folded. The diagram isn't changed. |
-| `to_focused_dot(suspects, steps, direction?, limit?, folded?)` | Returns a view of just the nodes near the suspects. The diagram isn't changed. |
+| `to_focused_dot(suspects, steps, direction?, limit?, folded?, highlight?)` | Returns a view of just the nodes near the suspects, which a highlight makes stand out. The diagram isn't changed. |
 | `Style(pairs)`, `Style.plain()`, `set(name, value)` | Makes or changes a set of Graphviz attributes. |
 
 Add a cluster before what's inside it, and nodes before their edges. A call fails with a `Problem`,
@@ -89,7 +90,8 @@ inside it.
 
 ## Focused views
 
-The example's third text shows what's within one step outward of `:cell(0)`:
+The example's third text shows what's within one step outward of `:cell(0)`, with that suspect
+highlighted:
 
 ```dot
 digraph {
@@ -97,9 +99,9 @@ digraph {
   more_1 [label="1 more edge", shape=plaintext];
   not_shown [label="Not shown: 2 nodes, 1 edge", shape=plaintext];
   subgraph cluster_1 {
-    node [color=blue, shape=record];
-    n1 [label="{{0|<p0_1>next}}"];
-    n2 [label="{{10|<p0_1>next}}"];
+    node [shape=record];
+    n1 [label="{{0|<p0_1>next}}", color=red, penwidth=3];
+    n2 [label="{{10|<p0_1>next}}", color=blue];
     graph [label=heap];
   }
   more_0 -> n1 [style=dashed];
@@ -121,6 +123,12 @@ digraph {
   nodes, and the edges between them.
 - The clusters named in `folded` fold as above, except that one that holds a suspect stays open.
   That changes no distance. A box counts only what's kept, as in "2 of 5 nodes, 1 edge".
+- `highlight` is a style that's laid over each suspect's own, in this view alone. Where both set an
+  attribute, the highlight's value replaces the node's whole, even if it's empty. Nothing else takes
+  anything from it.
+- Only the shapes `record` and `Mrecord` have fields. If the highlight sets another, a record with
+  an edge at one of its points keeps its own shape, and takes the rest. Any other record takes the
+  shape, and shows each row as a line of text, as in "20 | next".
 
 A view is refused if it has no suspect, names a node or a cluster that isn't there, or has negative
 steps or a negative limit.
@@ -156,6 +164,12 @@ Proved for every diagram:
   clusters that hold a kept node have a frame or a box. An edge with one end left out is counted by
   the one marker for its other end and its direction. The note counts the other nodes and edges, and
   is there just if a node is left out.
+- **Only suspects take a highlight.** Each has the attributes of both styles, and the highlight's
+  value wins, apart from a record's shape as described above. Every other node is just as you added
+  it, and so is a suspect if the highlight sets nothing. The other points here hold whatever the
+  highlight is.
+- **A highlight never takes away a field that an edge attaches to.** A suspect's label only changes
+  if its shape gains or loses fields, and it has fields just if its shape does.
 - **A box has its cluster's font, `penwidth`, tooltip and link,** and never has the style `invis`.
 - **Factoring defaults changes no style.** Looking up any attribute of a node or an edge, first in
   its own settings and then in the defaults around it, gives the value that it had, or nothing if it
@@ -177,15 +191,17 @@ The proofs stop at the picture, the factored styles and each escaped text. These
 - That markers, their edges and the note take no style. They rely on coming before the defaults.
 - How a record's fields are laid out in rows, that each gets its own port there, and that the spaces
   in a field are kept.
-- A box's colors and line style, the diagram's title and style, and which values become defaults.
+- What a suspect's label reads when a highlight's shape gives it fields or takes them away.
+- A box's colors and line style, and that a box takes nothing from a highlight.
+- The diagram's title and style, and which values become defaults.
 - Which `Problem` a refusal gives, and which records are accepted.
 
 The tests read the text back and compare it with a plain model, on generated diagrams and views,
 hostile texts and records of 300 fields. They compare how a box and its cluster's frame would be
 painted, for each mix of colors. test/large.stet writes 200,000 nodes and 600,000 edges, which takes
 about a second and 750 MB, and checks their identifiers, frames, ends and counts. It checks views of
-them too. Finding what to keep takes about a tenth of a second, however many steps are allowed, and
-the rest of a view's time goes by how much it draws.
+them too, with up to every node highlighted. Finding what to keep takes about a tenth of a second,
+however many steps are allowed, and the rest of a view's time goes by how much it draws.
 
 The tests' DOT reader and rules for painting, and the reader that the proofs use in
 core/reading.stet, are all written from Graphviz's rules. The output hasn't yet been run through
