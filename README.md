@@ -136,7 +136,9 @@ steps or a negative limit.
 ## What's proved, and what's tested
 
 A diagram becomes a picture, which lists the nodes, boxes, frames, edges, markers and note to draw.
-The writer then factors the picture's styles, escapes its texts, and puts the statements together.
+The writer then moves the picture's common attributes into defaults, escapes its texts, and puts the
+DOT text together. That last step is only tested, so the proofs are about the picture, the defaults
+and each escaped text, and not about the finished DOT.
 
 Proved for every diagram:
 - **A call stores the node, cluster or edge that you gave it,** adds nothing else, and changes
@@ -144,7 +146,7 @@ Proved for every diagram:
 - **A style holds the last value that you gave each attribute,** and only the four names above are
   refused.
 - **An edge is stored at the fields that you named,** and is only refused if a node or a point isn't
-  there. Different fields of a record have different ports.
+  there.
 - **Different nodes have different identifiers,** whatever their labels, and no node's identifier is
   also a box's or a cluster's. They're the ones in the picture, and the ones that `id_of` returns.
   The identifiers for markers and the note differ from all of those, and from each other.
@@ -159,24 +161,24 @@ Proved for every diagram:
   steps, or left out while a farther one is kept, and a tie goes to the one added first. Only
   suspects exceed the limit, and a node within the steps is only left out if the limit is reached.
   A view is refused for just the reasons above.
-- **A view accounts for each node and each edge exactly once.** The two points about folding hold
-  for its kept nodes and the edges between them, with the named clusters that hold no suspect. Only
-  clusters that hold a kept node have a frame or a box. An edge with one end left out is counted by
-  the one marker for its other end and its direction. The note counts the other nodes and edges, and
-  is there just if a node is left out.
-- **Only suspects take a highlight.** Each has the attributes of both styles, and the highlight's
-  value wins, apart from a record's shape as described above. Every other node is just as you added
-  it, and so is a suspect if the highlight sets nothing. The other points here hold whatever the
-  highlight is.
+- **A view accounts for each node and each edge exactly once.** Kept nodes and the edges between
+  them are drawn or folded as above, except that a cluster that holds a suspect stays open. Only
+  clusters that hold a kept node have a frame or a box. An edge with one end left out is counted in
+  one marker, at its other end. The note counts the left-out nodes and the edges between them, and
+  is only missing if no node is left out.
+- **A highlight changes no node but a suspect, and no edge or frame.** A suspect has the attributes
+  of both styles, and the highlight's value wins, apart from a record's shape as described above.
+  A highlight that sets nothing changes no node. The other points here hold with any highlight.
 - **A highlight never takes away a field that an edge attaches to.** A suspect's label only changes
-  if its shape gains or loses fields, and it has fields just if its shape does.
+  if the highlight turns it into a record, or turns a record into another shape.
 - **A box has its cluster's font, `penwidth`, tooltip and link,** and never has the style `invis`.
 - **Factoring defaults changes no style.** Looking up any attribute of a node or an edge, first in
   its own settings and then in the defaults around it, gives the value that it had, or nothing if it
   had none.
 - **Escaped text is only ever text.** Once a label or a value is escaped and quoted, it's one whole
-  DOT identifier. Wherever Graphviz reads backslash escapes, it reads back as what you wrote, with
-  symbols for ASCII's control characters. A field's text can't add a field or a port, and a
+  DOT identifier. It reads back as what you wrote, with symbols for ASCII's control characters. That
+  doesn't cover a backslash in a tooltip, or a backslash or a new line in a value such as `image`,
+  where Graphviz reads no escapes. A field's text can't add a field or an attachment point, and a
   record's label can't get out of its quotes.
 - **No call panics or runs forever,** unless memory runs out. That leaves out hashing and comparing
   your own nodes.
@@ -184,13 +186,13 @@ Proved for every diagram:
 The claims about `Diagram`'s own methods are checked with Int as the type of the nodes, and most of
 them with the demo's type too. The code behind those methods doesn't depend on the type.
 
-The proofs stop at the picture, the factored styles and each escaped text. These are only tested:
-- **Putting the statements together:** that each frame, node, edge, marker and note of the picture
-  is written once, in its place and with its own settings, and that each text gets the right kind of
+These are only tested:
+- **Putting the DOT text together:** that each frame, default, node, edge, marker and note is
+  written once, in its place and with its own settings, and that each text gets the right kind of
   escaping.
-- That markers, their edges and the note take no style. They rely on coming before the defaults.
-- How a record's fields are laid out in rows, that each gets its own port there, and that the spaces
-  in a field are kept.
+- That markers, their edges and the note take no style, from a default or from a highlight.
+- That a record is written with all its fields in their rows, with their spaces kept, and with each
+  attachment point on its own field, so that an edge is drawn where it was stored.
 - What a suspect's label reads when a highlight's shape gives it fields or takes them away.
 - A box's colors and line style, and that a box takes nothing from a highlight.
 - The diagram's title and style, and which values become defaults.
