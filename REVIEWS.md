@@ -36,3 +36,58 @@ These follow README.md and NOTES.md, but could hurt a user.
 
 Also tried, and as the owner has already settled: backslashes in `image` and `tooltip`, an `lhead`
 that names a folded cluster, and a box with a transparent `fontcolor`.
+
+## 2027-01-07, at b93daab: one bug, in time and memory
+
+Tried, from a separate program, where the last review hadn't looked:
+- Two large things at once: many clusters with long values, 600,000 markers, and 200,000 boxes
+  around one node. Also nodes that are addresses, or long texts with a common beginning.
+- Nodes that are texts, optionals, tuples, records and lists. Empty names for clusters and points,
+  names such as `n0`, `more_0` and `p0_0`, and one diagram's text as another's label.
+- On 5,000 random diagrams: drawing between additions, adding to a copy, and reordering or repeating
+  suspects and folded clusters changed no text. With every edge reversed, an inward view had the
+  nodes, boxes and counts of the outward one. On 100 of them, tasks drew views at the same time.
+- Boxes' fills, with gradients, stripes and color schemes. The demo. A caller's `claim never panics`
+  with Text as the type of the nodes.
+
+No text broke a rule. Graphviz still isn't available, so nothing has been drawn.
+
+### Bug: a view of two nodes can take gigabytes, and longer than the whole picture
+**Input.** Add 200,000 clusters side by side, and the unstyled nodes 0 to 199,999, one in each. For
+each n below 600,000, add an edge from `n % 200_000` to `n * 7919 % 199_999`. Then ask for
+`to_focused_dot([0, 1], 0, highlight: style)`, where the style has `color=red` and a `tooltip` of
+30,000 bytes, such as a leak report.
+
+**The right answer.** NOTES.md says that a view of 200,000 nodes and 600,000 edges takes about as
+long as the whole picture at most, and README.md that after the search its time goes by how much it
+draws. This one draws two nodes, so it should take about a tenth of a second and little memory.
+
+**What it did.** The text has the right size, but it took three times as long as the whole picture,
+and 14 times the memory. Both grow with the tooltip, so a longer one would exhaust the memory.
+
+| Call | Text | Time | The program's peak memory |
+|-|-|-|-|
+| `to_dot()` | 30 MB | 0.5 s | 0.4 GB |
+| That view | 31 KB | 1.5 s | 6.0 GB |
+| With a tooltip of 60,000 bytes | 61 KB | 2.6 s | 11.7 GB |
+| With a tooltip of 2,000 bytes | 3 KB | 0.3 s | 0.7 GB |
+| With just one suspect | 30 KB | 0.1 s | 0.2 GB |
+| With 1 step, which draws more | 63 KB | 0.2 s | 0.2 GB |
+
+It's the same with no highlight, if the two nodes have that style as their own. It takes both many
+clusters and a long value, so few users will meet it. With 10,000 clusters and a tooltip of 100,000
+bytes, the view took 0.3 s and 1.1 GB, where the whole picture took 0.4 s and 0.3 GB.
+
+### For the owner to decide
+These follow README.md and NOTES.md, but could hurt a user. How they look comes from Graphviz's
+rules.
+
+1. **A color can end up in the wrong color scheme.** Give a suspect `colorscheme=blues9` and
+   `color=7`, and highlight it with `color=red`. It keeps `blues9`, which has no "red", so Graphviz
+   would warn and draw it black. Writing `/x11/red` avoids that. Likewise, two edges with `color=7`,
+   one in `blues9` and one in `reds9`, combine into an edge with `color=7` and no scheme. Should a
+   color and its scheme be kept or dropped together?
+2. **An edge that's only there for layout is counted as a real one.** Add a→b labeled "owns" and a→c
+   with `style=invis`, and fold the cluster of b and c. The one visible edge becomes "2 edges", and
+   loses its label. A view that leaves out c shows the invisible edge as a dashed one, to "1 more
+   edge". Rules 3 and 8 ask for that. Should README.md warn of it?
