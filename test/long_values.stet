@@ -1,12 +1,14 @@
-// Shows that a long value costs about the same time and memory however many clusters there are.
+// Shows that a long value, or a style that's large in any other way, costs about the same time and
+// memory however many clusters there are.
 import dotgraph { Diagram, Style }
+import random
 import unix { Process }
 
 const clusters = 50_000
 
-// These allow for a busy machine. A value of 30,000 bytes that's copied for each cluster takes
-// 1,500 MB, and a third of a second.
-const spare_time = 30ms
+// These allow for writing the value, and for a busy machine. A value of 30,000 bytes that's copied
+// for each cluster takes 1,500 MB, and a third of a second.
+const spare_time = 80ms
 const spare_bytes = 50_000_000
 
 // The peak is the whole program's so far, so a call is measured after the one that it's held to.
@@ -45,6 +47,79 @@ fn report(bytes: Size) -> Text { "x".repeat(bytes) }
 // Returns the text with each report of this size as the word "report".
 fn abridged(dot: Str, bytes: Size) -> Text {
   dot.replace(`" + "`, "").replace("\"{report(bytes)}\"", "report").replace(report(bytes), "report")
+}
+
+type Bulk = long_value | long_name | many_attributes
+
+// A comb is a chain of nested clusters, each of which also holds a cluster that ends there.
+type Tree = side_by_side | chain | comb | tangle
+
+// What each cluster holds. A rival has its own value for the attribute that every style sets.
+type Filling = nothing | plain_node | rival | rival_if_innermost
+
+type Layout { tree: Tree, filling: Filling, is_deep: Bool }
+
+const tree_size = 10_000
+
+fn bulky(bulk: Bulk?) -> Style {
+  var style = Style([("tooltip", if bulk == :long_value { report(200_000) } else { "short" })])
+  if bulk == :long_name { style.set(report(200_000), "x") }
+  if bulk == :many_attributes {
+    for n in 0..1000 { style.set("a{n}", "x") }
+  }
+
+  style
+}
+
+fn Tree.parents(self) -> List<Int?> {
+  var rng = random.new(5)
+  List.filled_by(tree_size, n => match self {
+    :side_by_side => none
+    :chain => Size.of(n - 1)
+    :comb => Size.of(n / 2 * 2 - 1)
+    :tangle => Size.of(n - 1 - rng.below(8))
+  })
+}
+
+// The diagram, a cluster, the nodes 0 and 1 and two edges have the style. Those nodes are at the
+// top level, or else in the last cluster.
+fn Layout.build(self, style: Style) -> Diagram<Int> {
+  parents = @tree.parents()
+  outer = Set.of(parents.filter_map(parent => parent))
+  var diagram = Diagram<Int>.new(style: style)
+  for n, parent in parents {
+    inside: Text? = parent.map(at => "c{at}")
+    diagram.add_cluster("c{n}", style: if n == 1 { style } else { Style.plain() }, inside: inside)
+  }
+
+  home: Text? = if @is_deep { "c{tree_size - 1}" } else { none }
+  for n in 0..2 { diagram.add_node(n, "", style, home) }
+  for n in 0..tree_size {
+    if @filling == :nothing or (@filling == :rival_if_innermost and outer.has(n)) { continue }
+    own = if @filling == :plain_node { Style.plain() } else { Style([("tooltip", "at {n}")]) }
+    diagram.add_node(2 + n, "", own, "c{n}")
+    diagram.add_edge(0, 2 + n)
+  }
+
+  for _ in 0..2 { diagram.add_edge(0, 1, style: style) }
+  diagram
+}
+
+fn Layout.cost(self, style: Style) -> Cost {
+  diagram = @build(style)
+  cost_of(() => {
+    diagram.to_dot()
+      + diagram.to_folded_dot(["c1"])
+      + diagram.to_focused_dot([0, 1], 0, highlight: style)
+  })
+}
+
+fn check_layout(layout: Layout) {
+  small = layout.cost(bulky(none))
+  for bulk in Bulk.all {
+    what = "{bulk}, {layout.tree}, {layout.filling}, deep: {layout.is_deep}"
+    check_about_the_same(what, layout.cost(bulky(bulk)), small)
+  }
 }
 
 type Place = beside_empty_clusters | innermost | beside_a_box
@@ -144,6 +219,12 @@ const view_of_two_suspects: List<Text> = [
 ]
 
 fn main() {
+  for tree in Tree.all {
+    for filling in Filling.all {
+      for is_deep in [false, true] { check_layout(Layout { tree, filling, is_deep }) }
+    }
+  }
+
   for place in Place.all { check_two_nodes(place) }
   check_view_of_two_suspects()
 }
