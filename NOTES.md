@@ -57,3 +57,5 @@
   written on other nodes, though never which ones they have.
 - A view with 200,000 nodes and 600,000 edges takes about as long as the whole picture at most,
   however many steps it allows.
+- A long value, or a style that's large in any other way, costs about the same time and memory
+  however many clusters there are. Each suspect does hold its own copy of a highlight.

@@ -204,6 +204,8 @@ painted, for each mix of colors. test/large.stet writes 200,000 nodes and 600,00
 about a second and 750 MB, and checks their identifiers, frames, ends and counts. It checks views of
 them too, with up to every node highlighted. Finding what to keep takes about a tenth of a second,
 however many steps are allowed, and the rest of a view's time goes by how much it draws.
+test/long_values.stet checks that a long value, a long name or 1,000 attributes cost about the same
+time and memory as a small style, among many clusters that are side by side or nested.
 
 The tests' DOT reader and rules for painting, and the reader that the proofs use in
 core/reading.stet, are all written from Graphviz's rules. The output hasn't yet been run through
