@@ -1,0 +1,37 @@
+// Which rerouted edges are combined, and what the combined edge has.
+import dotgraph { Diagram, Style }
+import ./reader { read_dot }
+
+// The cluster k holds b and c.
+fn three_nodes() -> Diagram<Text> {
+  var diagram = Diagram<Text>.new()
+  diagram.add_cluster("k")
+  diagram.add_node("a", "a")
+  for name in ["b", "c"] { diagram.add_node(name, name, inside: "k") }
+  diagram
+}
+
+// Everything that each edge from a to the box has, whether it's written on it or is a default.
+fn edges_to_box(dot: Str) -> List<Text> {
+  read_dot(dot).arrows.map(arrow => {
+    expect arrow.from == "n0" and arrow.to == "folded_1"
+    arrow.settings.map((name, value) => "{name}={value}").sorted().join(" ")
+  })
+}
+
+test "edges that point different ways stay apart" {
+  var diagram = three_nodes()
+  diagram.add_edge("a", "b", style: Style([("dir", "back")]))
+  diagram.add_edge("a", "c", style: Style([("dir", "none")]))
+  expect edges_to_box(diagram.to_folded_dot(["k"])) == ["dir=back", "dir=none"]
+}
+
+test "edges with the same dir combine, and one that's missing or empty is forward" {
+  var diagram = three_nodes()
+  for to in ["b", "c"] { diagram.add_edge("a", to, "calls", Style([("dir", "back")])) }
+  diagram.add_edge("a", "b")
+  for dir in ["forward", ""] { diagram.add_edge("a", "c", style: Style([("dir", dir)])) }
+  for dot in [diagram.to_folded_dot(["k"]), diagram.to_focused_dot(["a"], 1, folded: ["k"])] {
+    expect edges_to_box(dot) == ["dir=back label=calls (2 edges)", "label=3 edges"]
+  }
+}
