@@ -1,6 +1,7 @@
 // What there is to draw of the kept part of a graph once its chosen clusters are folded, with
 // labels and styles.
 import ./box_style { box_style, has_look_of }
+import ./edge_kind { are_alike }
 import ./focus { Kept, nest_is_kept }
 import ./folding {
   Anchor, Folding, Line, are_boxes, box_around, fits_in, fold, is_hidden, shows_end,
@@ -72,6 +73,13 @@ pub fn of(graph: Graph, folded: Set<Size>, kept: Kept, highlight: Highlight) -> 
 
   claim result.arrows.size == wanted.lines.size
   claim every at, line in wanted.lines { shows_line(result.arrows[at], graph.edges, line) }
+
+  // No arrow misstates an edge that it stands for.
+  claim every at, line in wanted.lines {
+    every original in line.originals {
+      are_alike(result.arrows[at].style, graph.edges[original].style)
+    }
+  }
 
   // Graphviz would make up a node for an end that wasn't drawn.
   claim every arrow in result.arrows {

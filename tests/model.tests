@@ -15,10 +15,32 @@ table Outline    | shape: Str {
   rounded_record | "Mrecord"
 }
 
+table Dir | value: Str? | means: Str {
+  unset   | none        | "forward"
+  empty   | ""          | "forward"
+  forward | "forward"   | "forward"
+  back    | "back"      | "back"
+  both    | "both"      | "both"
+  neither | "none"      | "none"
+}
+
+// The attributes that decide which edges may be combined.
+type Manner { dir: Dir }
+
 // Each u8 picks one of the clusters or nodes that there are.
 type ClusterPlan { parent: u8, look: Look, is_folded: Bool }
 type NodePlan { cluster: u8, look: Look }
-type EdgePlan { from: u8, to: u8, from_side: Side?, to_side: Side?, label: Value?, look: Look }
+
+type EdgePlan {
+  from: u8,
+  to: u8,
+  from_side: Side?,
+  to_side: Side?,
+  label: Value?,
+  look: Look,
+  manner: Manner,
+}
+
 type Plan { clusters: List<ClusterPlan>, nodes: List<NodePlan>, edges: List<EdgePlan> }
 
 type View {
@@ -37,6 +59,20 @@ fn Look.pairs(self) -> List<(Str, Str)> {
 }
 
 fn Look.settings(self) -> Settings { Map.of(@pairs(), ((name, value)) => ("{name}", "{value}")) }
+
+fn EdgePlan.settings(self) -> Settings {
+  var settings = @look.settings()
+  if @manner.dir.value is some(value) { settings["dir"] = value }
+  settings
+}
+
+fn Manner.is_like(self, other: Manner) -> Bool { @dir.means == other.dir.means }
+
+fn style_of(settings: Settings) -> Style {
+  var style = Style.plain()
+  for name, value in settings { style.set(name, value) }
+  style
+}
 
 // Picks one of the first `count` clusters, or the top level.
 fn picked(pick: u8, count: Int) -> Int? { Size.of(Int(pick) % (count + 1) - 1) }
@@ -110,7 +146,7 @@ fn Plan.build(self) -> Diagram<Int> {
       @node(edge.from),
       @node(edge.to),
       edge.label?.name else "",
-      Style(edge.look.pairs()),
+      style_of(edge.settings()),
       edge.from_side?.name,
       edge.to_side?.name,
     )
@@ -192,18 +228,24 @@ fn wanted_edges(plan: Plan, diagram: Diagram<Int>) -> List<Seen> {
     from: wanted_end(plan, diagram, edge.from, edge.from_side),
     to: wanted_end(plan, diagram, edge.to, edge.to_side),
     label: edge.label?.name else "",
-    look: edge.look.settings(),
+    look: edge.settings(),
   })
 
   var wanted = List<Seen>()
   for n, edge in all {
     from_box = plan.box_of_end(plan.edges[n].from)
     to_box = plan.box_of_end(plan.edges[n].to)
-    alike = all.filter(other => other.from == edge.from and other.to == edge.to)
+    group = List.filled_by(all.size, at => at).filter(at => {
+      all[at].from == edge.from
+        and all[at].to == edge.to
+        and plan.edges[at].manner.is_like(plan.edges[n].manner)
+    })
+
+    alike = group.map(at => all[at])
     if from_box is not none and from_box == to_box { continue }
     if (from_box is none and to_box is none) or alike.size == 1 {
       wanted.push(edge)
-    } else if not wanted.any(other => other.from == edge.from and other.to == edge.to) {
+    } else if group[0] == n {
       is_named = edge.label != "" and alike.all(other => other.label == edge.label)
       wanted.push(Seen {
         ..edge,
@@ -373,6 +415,25 @@ test "any view is drawn as the model says" (first: NodePlan, plan: Plan, suspect
   )
 }
 
+fn plain_edge(from: u8, to: u8, manner: Manner) -> EdgePlan {
+  look = Look { color: :red, fontname: none }
+  EdgePlan { from, to, from_side: none, to_side: none, label: :blue, look, manner }
+}
+
+// The nodes 1 and 2 are in a box, so all these edges have the same ends.
+fn expect_faithful_bundle(manners: [Manner]) {
+  look = Look { color: none, fontname: none }
+  expect_faithful(Plan {
+    clusters: [ClusterPlan { parent: 0, look, is_folded: true }],
+    nodes: [u8(0), 1, 1].map(cluster => NodePlan { cluster, look }),
+    edges: List.filled_by(manners.size, at => plain_edge(0, u8(1 + at % 2), manners[at])),
+  })
+}
+
+test "any edges with the same ends are combined as the model says" (manners: List<Manner>) {
+  expect_faithful_bundle(manners)
+}
+
 // Generated looks seldom agree for long. These mostly do, so there's much to factor and combine.
 test "busy diagrams with similar styles are drawn as the spec says" {
   var rng = random.new(7)
@@ -407,6 +468,7 @@ fn busy_plan(edit rng: random.Rng) -> Plan {
     NodePlan { cluster: byte(edit rng), look: usual_look(edit rng) }
   })
 
+  is_varied = rng.below(2) == 0
   edges = List.filled_by(rng.below(30), _ => EdgePlan {
     from: byte(edit rng),
     to: byte(edit rng),
@@ -414,12 +476,17 @@ fn busy_plan(edit rng: random.Rng) -> Plan {
     to_side: if rng.below(3) == 0 { Side.all[rng.below(2)] } else { none },
     label: usual_value(edit rng),
     look: usual_look(edit rng),
+    manner: if is_varied { usual_manner(edit rng) } else { plain_manner },
   })
 
   Plan { clusters, nodes, edges }
 }
 
 fn byte(edit rng: random.Rng) -> u8 { u8(rng.below(256)) }
+
+const plain_manner = Manner { dir: :unset }
+
+fn usual_manner(edit rng: random.Rng) -> Manner { Manner { dir: Dir.all[rng.below(Dir.all.size)] } }
 
 fn usual_look(edit rng: random.Rng) -> Look {
   Look { color: usual_value(edit rng), fontname: usual_value(edit rng) }
