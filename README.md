@@ -84,8 +84,10 @@ inside it.
   at any depth. If folded clusters nest, only the outermost is drawn.
 - An edge to or from a hidden node is rerouted to the box. It keeps its label and style, and its
   attachment point on a node that's still visible.
-- Rerouted edges with the same ends, points and direction become one, labeled "3 edges", or
-  "calls (3 edges)" if they were all labeled "calls". It has the attributes that they all agree on.
+- Rerouted edges that are alike, and go from the same place to the same place, become one. It's
+  labeled "3 edges", or "calls (3 edges)" if they were all labeled "calls", and has the attributes
+  that they all agree on.
+- Edges are alike if they have the same `dir`. One that's missing or empty counts as `forward`.
 - Edges between visible nodes are left as they are.
 
 ## Focused views
@@ -155,8 +157,9 @@ Proved for every diagram:
   the number of nodes inside it, and of the edges with both ends inside it.
 - **Folding accounts for each edge exactly once.** An edge that no box counts belongs to one edge of
   the picture, whose ends are its own nodes and points, or else the boxes around them. Those ends
-  are in the picture too. Rerouted edges with the same ends are always combined, with the label,
-  count and attributes described above, and edges between visible nodes never are.
+  are in the picture too. Rerouted edges that are alike and have the same ends are always combined,
+  with the label, count and attributes described above, and edges between visible nodes never are.
+- **A combined edge has the same `dir` as every edge that it stands for.**
 - **A view keeps the nearest nodes.** Each suspect is drawn as itself. No node is kept beyond your
   steps, or left out while a farther one is kept, and a tie goes to the one added first. Only
   suspects exceed the limit, and a node within the steps is only left out if the limit is reached.

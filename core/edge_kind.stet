@@ -1,8 +1,24 @@
 // What an edge would misstate if it stood for an edge of another kind.
 import ./style { Attributes }
 
+// Only edges of the same kind may be combined. The usual `dir` is empty, however it was written.
+pub data Kind { dir: Text }
+
+pub fn kind_of(style: Attributes) -> Kind {
+  claim result.describes(style)
+
+  dir = style.get("dir") else ""
+  Kind { dir: if dir == "forward" { "" } else { dir } }
+}
+
+// The rest is only for the claims.
+
 // Edges with these styles point the same way.
 pub spec fn are_alike(a: Attributes, b: Attributes) -> Bool { dir_of(a) == dir_of(b) }
+
+pub spec fn Kind.describes(self, style: Attributes) -> Bool {
+  @dir == if dir_of(style) == "forward" { "".bytes } else { dir_of(style) }
+}
 
 spec fn dir_of(style: Attributes) -> [u8] {
   if style.get("dir") is some(dir) and dir != "" { dir } else { "forward" }

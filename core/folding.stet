@@ -1,5 +1,6 @@
 // Works out what's hidden, and where each edge goes, when some clusters are folded into boxes. A
 // box is known by the position of its cluster. An edge only takes part if both its nodes are kept.
+import ./edge_kind { Kind, are_alike, kind_of }
 import ./graph { Cluster, End, Graph, root }
 
 // Where an end of an edge is drawn.
@@ -16,7 +17,10 @@ pub data Folding {
 
 // Edges with equal routes are counted together. One that folding leaves alone has its position in
 // its route, so that parallel edges between visible nodes are still drawn separately.
-type Route = untouched(position: Size, from: End, to: End) | rerouted(Anchor, Anchor) | inside(Size)
+type Route =
+  | untouched(position: Size, from: End, to: End)
+  | rerouted(Anchor, Anchor, Kind)
+  | inside(Size)
 
 pub fn fold(graph: Graph, chosen: Set<Size>, kept: [Bool]) -> Folding {
   proved require kept.size == graph.nodes.size
@@ -42,10 +46,9 @@ pub fn fold(graph: Graph, chosen: Set<Size>, kept: [Bool]) -> Folding {
   claim result.lines.sum(line => line.originals.size) + result.inner_edges.sum()
     == kept_edges(graph, kept, graph.edges.size)
 
-  // Rerouted edges with the same ends are combined, so only untouched ones can be drawn in
-  // parallel.
+  // Rerouted edges that are alike and have the same ends are always combined.
   claim every later, line in result.lines {
-    every earlier in result.lines[..later] { not is_rerouted_between(earlier, line.from, line.to) }
+    every earlier in result.lines[..later] { not belong_together(graph, earlier, line) }
   }
 
   boxes = find_boxes(graph.clusters, chosen)
@@ -73,19 +76,19 @@ pub fn fold(graph: Graph, chosen: Set<Size>, kept: [Bool]) -> Folding {
     }
 
     invariant every line in lines {
-      if is_rerouted_between(line, line.from, line.to) {
-        routes.position(:rerouted(line.from, line.to)) is some(at) and at < done
+      if is_rerouted(line) {
+        any at in 0..done { takes(graph, boxes, line.originals[0], groups[at].key) }
       }
     }
 
     invariant every later, line in lines {
-      every earlier in lines[..later] { not is_rerouted_between(earlier, line.from, line.to) }
+      every earlier in lines[..later] { not belong_together(graph, earlier, line) }
     }
 
     originals = routes.value_at(done)
     match routes.key_at(done) {
       :untouched(_, from, to) => lines.push(Line { from: :node(from), to: :node(to), originals })
-      :rerouted(from, to) => lines.push(Line { from, to, originals })
+      :rerouted(from, to, _) => lines.push(Line { from, to, originals })
       :inside(box) => inner_edges[box] = originals.size
     }
   }
@@ -177,7 +180,7 @@ fn route_of(graph: Graph, boxes: [Size?], position: Size) -> Route {
   match (anchor_of(graph, boxes, edge.from), anchor_of(graph, boxes, edge.to)) {
     (:node(from), :node(to)) => :untouched(position, from, to)
     (:box(from), :box(to)) if from == to => :inside(from)
-    (from, to) => :rerouted(from, to)
+    (from, to) => :rerouted(from, to, kind_of(edge.style))
   }
 }
 
@@ -260,21 +263,37 @@ pub spec fn shows_end(graph: Graph, boxes: [Size?], anchor: Anchor, end: End) ->
   }
 }
 
-// The line stands for kept edges that no box counts, and for just one if it touches no box.
+// The line stands for kept edges that are alike and that no box counts, and for just one if it
+// touches no box.
 spec fn is_faithful(graph: Graph, kept: [Bool], boxes: [Size?], line: Line) -> Bool {
   line.originals.size > 0
-    and (line.originals.size == 1 or line.from is :box(_) or line.to is :box(_))
+    and (line.originals.size == 1 or is_rerouted(line))
     and every at in line.originals {
       at < graph.edges.size
         and is_kept(graph, kept, at)
         and hider(graph, boxes, at) is none
         and shows_end(graph, boxes, line.from, graph.edges[at].from)
         and shows_end(graph, boxes, line.to, graph.edges[at].to)
+        and stands_for_likes_of(graph, line, at)
     }
 }
 
-spec fn is_rerouted_between(line: Line, from: Anchor, to: Anchor) -> Bool {
-  line.from == from and line.to == to and (from is :box(_) or to is :box(_))
+spec fn is_rerouted(line: Line) -> Bool { line.from is :box(_) or line.to is :box(_) }
+
+// The edge at this position and the line's first edge are alike.
+spec fn stands_for_likes_of(graph: Graph, line: Line, position: Int) -> Bool {
+  line.originals.first() is some(at)
+    and graph.edges.get(at) is some(first)
+    and graph.edges.get(position) is some(edge)
+    and are_alike(first.style, edge.style)
+}
+
+spec fn belong_together(graph: Graph, a: Line, b: Line) -> Bool {
+  is_rerouted(a)
+    and a.from == b.from
+    and a.to == b.to
+    and b.originals.first() is some(at)
+    and stands_for_likes_of(graph, a, at)
 }
 
 // The route is the right one for the edge at this position.
@@ -285,7 +304,8 @@ spec fn takes(graph: Graph, boxes: [Size?], position: Int, route: Route) -> Bool
       and hider(graph, boxes, position) is none
       and shows_end(graph, boxes, :node(from), edge.from)
       and shows_end(graph, boxes, :node(to), edge.to)
-    :rerouted(from, to) => (from is :box(_) or to is :box(_))
+    :rerouted(from, to, kind) => (from is :box(_) or to is :box(_))
+      and kind.describes(edge.style)
       and hider(graph, boxes, position) is none
       and shows_end(graph, boxes, from, edge.from)
       and shows_end(graph, boxes, to, edge.to)
