@@ -35,3 +35,35 @@ test "edges with the same dir combine, and one that's missing or empty is forwar
     expect edges_to_box(dot) == ["dir=back label=calls (2 edges)", "label=3 edges"]
   }
 }
+
+test "an invisible edge only combines with other invisible ones, and is still counted" {
+  invisible = Style([("style", "invis")])
+  var diagram = three_nodes()
+  diagram.add_edge("a", "b", "owns")
+  diagram.add_edge("a", "c", style: invisible)
+  expect edges_to_box(diagram.to_folded_dot(["k"])) == ["label=owns", "style=invis"]
+
+  diagram.add_edge("a", "b", style: Style([("style", "dashed,invis")]))
+  diagram.add_edge("b", "c", style: invisible)
+  dot = diagram.to_folded_dot(["k"])
+  expect edges_to_box(dot) == ["label=owns", "label=2 edges style=invis"]
+  expect read_dot(dot).nodes["folded_1"].settings["label"] == `k\n2 nodes, 1 edge`
+  expect diagram.to_focused_dot(["a"], 0).lines() == [
+    `digraph {`,
+    `  more_0 [label="3 more edges", shape=plaintext];`,
+    `  not_shown [label="Not shown: 2 nodes, 1 edge", shape=plaintext];`,
+    `  n0 [label=a];`,
+    `  n0 -> more_0 [style=dashed];`,
+    `}`,
+  ]
+}
+
+test "invisible edges keep a style that they agree on, and a view's steps follow them" {
+  var diagram = three_nodes()
+  for to in ["b", "c"] {
+    diagram.add_edge("a", to, style: Style([("style", "dashed,invis")]))
+  }
+
+  expect edges_to_box(diagram.to_focused_dot(["a"], 1, folded: ["k"]))
+    == ["label=2 edges style=dashed,invis"]
+}
