@@ -13,8 +13,10 @@ pub fn kind_of(style: Attributes) -> Kind {
 
 // The rest is only for the claims.
 
-// Edges with these styles point the same way.
-pub spec fn are_alike(a: Attributes, b: Attributes) -> Bool { dir_of(a) == dir_of(b) }
+// Edges with these styles point the same way, and both can be seen or neither can.
+pub spec fn are_alike(a: Attributes, b: Attributes) -> Bool {
+  dir_of(a) == dir_of(b) and is_unseen(a) == is_unseen(b)
+}
 
 pub spec fn Kind.describes(self, style: Attributes) -> Bool {
   @dir == if dir_of(style) == "forward" { "".bytes } else { dir_of(style) }
@@ -22,4 +24,8 @@ pub spec fn Kind.describes(self, style: Attributes) -> Bool {
 
 spec fn dir_of(style: Attributes) -> [u8] {
   if style.get("dir") is some(dir) and dir != "" { dir } else { "forward" }
+}
+
+pub spec fn is_unseen(style: Attributes) -> Bool {
+  style.get("style") is some(words) and words.contains("invis")
 }

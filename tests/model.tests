@@ -24,8 +24,17 @@ table Dir | value: Str? | means: Str {
   neither | "none"      | "none"
 }
 
+table Stroke   | value: Str?          | is_visible: Bool {
+  unset        | none                 | true
+  empty        | ""                   | true
+  dashed       | "dashed"             | true
+  invis        | "invis"              | false
+  invisible    | "invisible"          | false
+  among_others | "bold, invis,dashed" | false
+}
+
 // The attributes that decide which edges may be combined.
-type Manner { dir: Dir }
+type Manner { dir: Dir, stroke: Stroke }
 
 // Each u8 picks one of the clusters or nodes that there are.
 type ClusterPlan { parent: u8, look: Look, is_folded: Bool }
@@ -63,10 +72,13 @@ fn Look.settings(self) -> Settings { Map.of(@pairs(), ((name, value)) => ("{name
 fn EdgePlan.settings(self) -> Settings {
   var settings = @look.settings()
   if @manner.dir.value is some(value) { settings["dir"] = value }
+  if @manner.stroke.value is some(value) { settings["style"] = value }
   settings
 }
 
-fn Manner.is_like(self, other: Manner) -> Bool { @dir.means == other.dir.means }
+fn Manner.is_like(self, other: Manner) -> Bool {
+  @dir.means == other.dir.means and @stroke.is_visible == other.stroke.is_visible
+}
 
 fn style_of(settings: Settings) -> Style {
   var style = Style.plain()
@@ -247,10 +259,16 @@ fn wanted_edges(plan: Plan, diagram: Diagram<Int>) -> List<Seen> {
       wanted.push(edge)
     } else if group[0] == n {
       is_named = edge.label != "" and alike.all(other => other.label == edge.label)
+      var look =
+        edge.look.filter((name, value) => alike.all(other => other.look.get(name) == value))
+      if not plan.edges[n].manner.stroke.is_visible and not look.has("style") {
+        look["style"] = "invis"
+      }
+
       wanted.push(Seen {
         ..edge,
         label: if is_named { "{edge.label} ({alike.size} edges)" } else { "{alike.size} edges" },
-        look: edge.look.filter((name, value) => alike.all(other => other.look.get(name) == value)),
+        look,
       })
     }
   }
@@ -484,9 +502,11 @@ fn busy_plan(edit rng: random.Rng) -> Plan {
 
 fn byte(edit rng: random.Rng) -> u8 { u8(rng.below(256)) }
 
-const plain_manner = Manner { dir: :unset }
+const plain_manner = Manner { dir: :unset, stroke: :unset }
 
-fn usual_manner(edit rng: random.Rng) -> Manner { Manner { dir: Dir.all[rng.below(Dir.all.size)] } }
+fn usual_manner(edit rng: random.Rng) -> Manner {
+  Manner { dir: Dir.all[rng.below(Dir.all.size)], stroke: Stroke.all[rng.below(Stroke.all.size)] }
+}
 
 fn usual_look(edit rng: random.Rng) -> Look {
   Look { color: usual_value(edit rng), fontname: usual_value(edit rng) }
