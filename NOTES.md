@@ -24,7 +24,7 @@
    one is kept.
 10. Only suspects take a view's highlight. Everything else in the view is styled just as it is
     without one.
-11. A combined edge has the same `dir` as every edge that it stands for.
+11. A combined edge has the same `dir` and visibility as every edge that it stands for.
 
 ## Other rules
 - The same calls always give the same text.

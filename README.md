@@ -87,8 +87,14 @@ inside it.
 - Rerouted edges that are alike, and go from the same place to the same place, become one. It's
   labeled "3 edges", or "calls (3 edges)" if they were all labeled "calls", and has the attributes
   that they all agree on.
-- Edges are alike if they have the same `dir`. One that's missing or empty counts as `forward`.
+- Edges are alike if they have the same `dir`, and are both visible or both invisible. A `dir`
+  that's missing or empty counts as `forward`. An edge is invisible if its `style` contains `invis`,
+  and if such edges differ in `style`, the combined one has `style=invis`.
 - Edges between visible nodes are left as they are.
+
+**Invisible edges still count.** Boxes, and a view's markers and note, count them like any others,
+and a view's steps follow them. So an edge that's only there for layout can bring a node into a
+view, or show up as "1 more edge".
 
 ## Focused views
 
@@ -159,7 +165,7 @@ Proved for every diagram:
   the picture, whose ends are its own nodes and points, or else the boxes around them. Those ends
   are in the picture too. Rerouted edges that are alike and have the same ends are always combined,
   with the label, count and attributes described above, and edges between visible nodes never are.
-- **A combined edge has the same `dir` as every edge that it stands for.**
+- **A combined edge has the same `dir` and visibility as every edge that it stands for.**
 - **A view keeps the nearest nodes.** Each suspect is drawn as itself. No node is kept beyond your
   steps, or left out while a farther one is kept, and a tie goes to the one added first. Only
   suspects exceed the limit, and a node within the steps is only left out if the limit is reached.

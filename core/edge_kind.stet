@@ -2,14 +2,16 @@
 import ./style { Attributes }
 
 // Only edges of the same kind may be combined. The usual `dir` is empty, however it was written.
-pub data Kind { dir: Text }
+pub data Kind { dir: Text, is_invisible: Bool }
 
 pub fn kind_of(style: Attributes) -> Kind {
   claim result.describes(style)
 
   dir = style.get("dir") else ""
-  Kind { dir: if dir == "forward" { "" } else { dir } }
+  Kind { dir: if dir == "forward" { "" } else { dir }, is_invisible: is_invisible(style) }
 }
+
+pub fn is_invisible(style: Attributes) -> Bool { (style.get("style") else "").contains("invis") }
 
 // The rest is only for the claims.
 
@@ -19,7 +21,8 @@ pub spec fn are_alike(a: Attributes, b: Attributes) -> Bool {
 }
 
 pub spec fn Kind.describes(self, style: Attributes) -> Bool {
-  @dir == if dir_of(style) == "forward" { "".bytes } else { dir_of(style) }
+  @dir == (if dir_of(style) == "forward" { "".bytes } else { dir_of(style) })
+    and @is_invisible == is_unseen(style)
 }
 
 spec fn dir_of(style: Attributes) -> [u8] {

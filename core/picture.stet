@@ -1,7 +1,7 @@
 // What there is to draw of the kept part of a graph once its chosen clusters are folded, with
 // labels and styles.
 import ./box_style { box_style, has_look_of }
-import ./edge_kind { are_alike }
+import ./edge_kind { are_alike, is_invisible, is_unseen }
 import ./focus { Kept, nest_is_kept }
 import ./folding {
   Anchor, Folding, Line, are_boxes, box_around, fits_in, fold, is_hidden, shows_end,
@@ -204,7 +204,12 @@ fn box_node(cluster: Cluster, kept: Int, nodes: Int, edges: Int) -> Node {
 // A combined edge shows its count, and keeps only what's true of all the edges that it stands for.
 fn arrow(edges: [Edge], line: Line) -> Arrow {
   proved require line.originals.size > 0 and every at in line.originals { at < edges.size }
+  proved require every at in line.originals {
+    are_alike(edges[line.originals[0]].style, edges[at].style)
+  }
+
   claim shows_line(result, edges, line)
+  claim every at in line.originals { are_alike(result.style, edges[at].style) }
 
   first = edges[line.originals[0]]
   if line.originals.size == 1 {
@@ -214,11 +219,15 @@ fn arrow(edges: [Edge], line: Line) -> Arrow {
   count = line.originals.size.with_noun("edge")
   has_label =
     not first.label.is_empty() and line.originals.all(at => edges[at].label == first.label)
+  var style = shared_style(first.style, edges, line.originals)
+
+  // If one of the edges is invisible then they all are, even if their styles differ.
+  if is_invisible(first.style) and not style.has("style") { style["style"] = "invis" }
   Arrow {
     from: line.from,
     to: line.to,
     label: if has_label { "{first.label} ({count})" } else { count },
-    style: shared_style(first.style, edges, line.originals),
+    style,
   }
 }
 
@@ -336,7 +345,9 @@ spec fn shows_line(arrow: Arrow, edges: [Edge], line: Line) -> Bool {
     and arrow.to == line.to
     and arrow.label == shared_label(first.label, edges, line.originals)
     and every name: Text {
-      arrow.style.get(name) == shared_value(name, first.style.get(name), edges, line.originals)
+      arrow.style.get(name)
+        == (shared_value(name, first.style.get(name), edges, line.originals)
+          else if name == "style" and is_unseen(first.style) { "invis" } else { none })
     }
 }
 
