@@ -36,6 +36,24 @@ table Stroke   | value: Str?          | is_visible: Bool {
 // The attributes that decide which edges may be combined.
 type Manner { dir: Dir, stroke: Stroke }
 
+table Scheme | value: Str? | means: Str {
+  unset      | none        | ""
+  empty      | ""          | ""
+  blues      | "blues9"    | "blues9"
+  reds       | "reds9"     | "reds9"
+}
+
+table Ink  | value: Str? {
+  unset    | none
+  empty    | ""
+  named    | "white"
+  numbered | "2"
+  quoted   | "#fff \"]; x ["
+}
+
+// The style of the diagram itself.
+type Backdrop { look: Look, fontcolor: Ink, scheme: Scheme }
+
 // Each u8 picks one of the clusters or nodes that there are.
 type ClusterPlan { parent: u8, look: Look, is_folded: Bool }
 type NodePlan { cluster: u8, look: Look }
@@ -50,7 +68,12 @@ type EdgePlan {
   manner: Manner,
 }
 
-type Plan { clusters: List<ClusterPlan>, nodes: List<NodePlan>, edges: List<EdgePlan> }
+type Plan {
+  backdrop: Backdrop,
+  clusters: List<ClusterPlan>,
+  nodes: List<NodePlan>,
+  edges: List<EdgePlan>,
+}
 
 type View {
   suspects: List<u8>,
@@ -73,6 +96,22 @@ fn EdgePlan.settings(self) -> Settings {
   var settings = @look.settings()
   if @manner.dir.value is some(value) { settings["dir"] = value }
   if @manner.stroke.value is some(value) { settings["style"] = value }
+  settings
+}
+
+fn Backdrop.settings(self) -> Settings {
+  var settings = @look.settings()
+  if @fontcolor.value is some(value) { settings["fontcolor"] = value }
+  if @scheme.value is some(value) { settings["colorscheme"] = value }
+  settings
+}
+
+// What a marker, its edge or the note has, if it takes the diagram's font color under this name.
+fn Backdrop.lends(self, name: Str) -> Settings {
+  var settings = Settings()
+  if @fontcolor is :unset | :empty { return settings }
+  settings[name] = @fontcolor.value else panic("it's set")
+  if @scheme is :blues | :reds { settings["colorscheme"] = @scheme.means }
   settings
 }
 
@@ -143,7 +182,7 @@ fn name_of(cluster: Int?) -> Text? { "c{try cluster}" }
 
 // Every node has the same label.
 fn Plan.build(self) -> Diagram<Int> {
-  var diagram = Diagram<Int>.new()
+  var diagram = Diagram<Int>.new(style: style_of(@backdrop.settings()))
   for n, cluster in @clusters {
     diagram.add_cluster("c{n}", style: Style(cluster.look.pairs()), inside: name_of(@parent(n)))
   }
@@ -400,7 +439,7 @@ fn expect_markers_and_note(plan: Plan, kept: [Int], diagram: Diagram<Int>, drawi
   var seen = List<Text>()
   for id, node in drawing.nodes {
     if not is_bare(node.settings) { continue }
-    expect node.inside == "" and look_of(node.settings).is_empty()
+    expect node.inside == "" and look_of(node.settings) == plan.backdrop.lends("fontcolor")
     var text = label_of(node.settings)
     for arrow in drawing.arrows {
       if arrow.to == id {
@@ -412,7 +451,9 @@ fn expect_markers_and_note(plan: Plan, kept: [Int], diagram: Diagram<Int>, drawi
       }
 
       if id == arrow.from or id == arrow.to {
-        expect arrow.settings == Map.of_pairs([("style", "dashed")])
+        var dashed = plan.backdrop.lends("color")
+        dashed["style"] = "dashed"
+        expect arrow.settings == dashed
       }
     }
 
@@ -442,6 +483,7 @@ fn plain_edge(from: u8, to: u8, manner: Manner) -> EdgePlan {
 fn expect_faithful_bundle(manners: [Manner]) {
   look = Look { color: none, fontname: none }
   expect_faithful(Plan {
+    backdrop: Backdrop { look, fontcolor: :unset, scheme: :unset },
     clusters: [ClusterPlan { parent: 0, look, is_folded: true }],
     nodes: [u8(0), 1, 1].map(cluster => NodePlan { cluster, look }),
     edges: List.filled_by(manners.size, at => plain_edge(0, u8(1 + at % 2), manners[at])),
@@ -497,7 +539,13 @@ fn busy_plan(edit rng: random.Rng) -> Plan {
     manner: if is_varied { usual_manner(edit rng) } else { plain_manner },
   })
 
-  Plan { clusters, nodes, edges }
+  backdrop = Backdrop {
+    look: usual_look(edit rng),
+    fontcolor: Ink.all[rng.below(Ink.all.size)],
+    scheme: Scheme.all[rng.below(Scheme.all.size)],
+  }
+
+  Plan { backdrop, clusters, nodes, edges }
 }
 
 fn byte(edit rng: random.Rng) -> u8 { u8(rng.below(256)) }
