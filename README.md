@@ -129,6 +129,10 @@ digraph {
 - The edges from a node, a point or a box to left-out nodes become one dashed edge, to a marker that
   counts them. Those that arrive from left-out nodes get another. The note counts the left-out
   nodes, and the edges between them.
+- **On a dark diagram, set `fontcolor` in the diagram's own style,** or the markers and the note are
+  black on black. They take it as their `fontcolor`, and the markers' edges as their `color`, each
+  with the diagram's `colorscheme`. An empty value counts as missing, and without a `fontcolor` they
+  take nothing.
 - The clusters named in `folded` fold as above, except that one that holds a suspect stays open.
   That changes no distance. A box counts only what's kept, as in "2 of 5 nodes, 1 edge".
 - `highlight` is a style that's laid over each suspect's own, in this view alone. Where both set an
@@ -175,6 +179,8 @@ Proved for every diagram:
   clusters that hold a kept node have a frame or a box. An edge with one end left out is counted in
   one marker, at its other end. The note counts the left-out nodes and the edges between them, and
   is only missing if no node is left out.
+- **Markers, their edges and the note take the diagram's `fontcolor` and its scheme,** as described
+  above, and nothing else from your styles or a highlight.
 - **A highlight changes no node but a suspect, and no edge or frame.** A suspect has the attributes
   of both styles, and the highlight's value wins, apart from a record's shape as described above.
   A highlight that sets nothing changes no node. The other points here hold with any highlight.
@@ -199,7 +205,7 @@ These are only tested:
 - **Putting the DOT text together:** that each frame, default, node, edge, marker and note is
   written once, in its place and with its own settings, and that each text gets the right kind of
   escaping.
-- That markers, their edges and the note take no style, from a default or from a highlight.
+- That markers, their edges and the note take nothing from a default.
 - That a record is written with all its fields in their rows, with their spaces kept, and with each
   attachment point on its own field, so that an edge is drawn where it was stored.
 - What a suspect's label reads when a highlight's shape gives it fields or takes them away.

@@ -29,6 +29,8 @@ pub type Picture {
   pub readonly arrows: List<Arrow>,
   pub readonly markers: List<Marker>,
   pub readonly note: Text?,
+  pub readonly marker_style: Attributes,  // The note has this too.
+  pub readonly marker_edge_style: Attributes,
   pub readonly is_sideways: Bool,
 }
   claim @clusters.size > 0 and @clusters[root].parent == root and @is_open.size == @clusters.size
@@ -97,6 +99,21 @@ pub fn of(graph: Graph, folded: Set<Size>, kept: Kept, highlight: Highlight) -> 
   claim is_note_of(result.note, missing)
   claim if kept.is_everything() { result.markers.is_empty() and result.note is none }
 
+  // They take nothing from any style but the diagram's font color and its scheme.
+  claim every name: Text {
+    result.marker_style.get(name)
+      == if name == "shape" {
+        "plaintext"
+      } else {
+        lent(graph.clusters[root].style, "fontcolor", name)
+      }
+  }
+
+  claim every name: Text {
+    result.marker_edge_style.get(name)
+      == if name == "style" { "dashed" } else { lent(graph.clusters[root].style, "color", name) }
+  }
+
   folding = fold(graph, folded, kept.nodes)
   drawn = shapes(graph, kept, folding, highlight)
   omitted = count_omitted(graph, folding.boxes, kept.nodes)
@@ -141,6 +158,8 @@ pub fn of(graph: Graph, folded: Set<Size>, kept: Kept, highlight: Highlight) -> 
     arrows: folding.lines.map(line => arrow(graph.edges, line)),
     markers: omitted.crossings.map((crossing, edges) => marker(crossing, edges)),
     note: note(omitted),
+    marker_style: with_font_color(Map.of_pairs([("shape", "plaintext")]), "fontcolor", graph),
+    marker_edge_style: with_font_color(Map.of_pairs([("style", "dashed")]), "color", graph),
     is_sideways: graph.is_sideways(),
   }
 }
@@ -258,6 +277,18 @@ fn note(omitted: Omitted) -> Text? {
   "Not shown: {omitted.nodes.with_noun("node")}, {omitted.edges.with_noun("edge")}"
 }
 
+// Sets an attribute to the diagram's font color, if it has one, since that shows on its background.
+// A color such as "2" only has a meaning in its scheme.
+fn with_font_color(take style: Attributes, name: Str, graph: Graph) -> Attributes {
+  diagram = graph.clusters[root].style
+  if diagram.get("fontcolor") is some(color) and color != "" {
+    style[name] = color
+    if diagram.get("colorscheme") is some(scheme) and scheme != "" { style["colorscheme"] = scheme }
+  }
+
+  style
+}
+
 // The rest is only for the claims.
 
 spec fn has_id(shapes: [Shape], id: [u8]) -> Bool {
@@ -370,6 +401,13 @@ spec fn is_note_of(note: Text?, omitted: Omitted) -> Bool {
   omitted.nodes != 0
     and text
       == "Not shown: " + counted(omitted.nodes, "node") + ", " + counted(omitted.edges, "edge")
+}
+
+// The value that an attribute gets from the diagram, if its font color is lent as `color_name`.
+spec fn lent(diagram: Attributes, color_name: Str, name: Text) -> Text? {
+  if (diagram.get("fontcolor") else "") == "" { return none }
+  if name == color_name { return diagram.get("fontcolor") }
+  if name == "colorscheme" and diagram.get(name) != "" { diagram.get(name) } else { none }
 }
 
 spec fn counted(count: Int, noun: [u8]) -> [u8] {

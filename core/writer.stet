@@ -3,8 +3,8 @@
 // The order of the statements matters. A node belongs where it's first mentioned, so the edges come
 // after all the nodes. A subgraph inherits the attributes that its parent has set so far, so each
 // cluster sets its own last. A default only reaches what comes after it, so markers, their edges
-// and the note come before the defaults. They take no style that way, and the rest can still share
-// one.
+// and the note come before the defaults. They take nothing from those that way, and the rest can
+// still share a style.
 import ./defaults { Factored, Member, factor }
 import ./escaping { escape_label, escape_value, quote }
 import ./folding { Anchor }
@@ -43,7 +43,7 @@ pub fn write(picture: Picture) -> Text {
       output.open(picture, styles, inner, contents[inner].shapes)
     } else {
       if cluster == root {
-        output.marker_edges(picture.markers)
+        output.marker_edges(picture.markers, picture.marker_edge_style)
         output.edges(picture.arrows)
       }
 
@@ -106,19 +106,21 @@ fn Output.node(edit self, shape: Shape, own_style: Attributes, is_sideways: Bool
 }
 
 fn Output.markers_and_note(edit self, picture: Picture) {
-  for at, marker in picture.markers { @bare_text(marker_id(at), marker.label) }
-  if picture.note is some(note) { @bare_text(note_id, note) }
+  look = settings(picture.marker_style).join(", ")
+  for at, marker in picture.markers { @bare_text(marker_id(at), marker.label, look) }
+  if picture.note is some(note) { @bare_text(note_id, note, look) }
 }
 
-fn Output.bare_text(edit self, id: Str, text: Str) {
-  @line("{id} [label={quote(escape_label(text))}, shape=plaintext];")
+fn Output.bare_text(edit self, id: Str, text: Str, look: Str) {
+  @line("{id} [label={quote(escape_label(text))}, {look}];")
 }
 
-fn Output.marker_edges(edit self, markers: [Marker]) {
+fn Output.marker_edges(edit self, markers: [Marker], style: Attributes) {
+  look = settings(style).join(", ")
   for at, marker in markers {
     (drawn, id) = (anchor_id(marker.crossing.anchor), marker_id(at))
     (from, to) = if marker.crossing.is_leaving { (drawn, id) } else { (id, drawn) }
-    @line("{from} -> {to} [style=dashed];")
+    @line("{from} -> {to} [{look}];")
   }
 }
 
