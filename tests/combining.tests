@@ -67,3 +67,20 @@ test "invisible edges keep a style that they agree on, and a view's steps follow
   expect edges_to_box(diagram.to_focused_dot(["a"], 1, folded: ["k"]))
     == ["label=2 edges style=dashed,invis"]
 }
+
+test "edges in different color schemes stay apart" {
+  var diagram = three_nodes()
+  for (to, scheme) in [("b", "blues9"), ("c", "reds9"), ("c", "blues9")] {
+    diagram.add_edge("a", to, style: Style([("color", "7"), ("colorscheme", scheme)]))
+  }
+
+  expect edges_to_box(diagram.to_folded_dot(["k"]))
+    == ["color=7 colorscheme=blues9 label=2 edges", "color=7 colorscheme=reds9"]
+}
+
+test "a missing color scheme is the same as an empty one" {
+  var diagram = three_nodes()
+  diagram.add_edge("a", "b", style: Style([("color", "red"), ("colorscheme", "")]))
+  diagram.add_edge("a", "c", style: Style([("color", "red")]))
+  expect edges_to_box(diagram.to_folded_dot(["k"])) == ["color=red label=2 edges"]
+}
