@@ -15,9 +15,10 @@ pub fn is_invisible(style: Attributes) -> Bool { (style.get("style") else "").co
 
 // The rest is only for the claims.
 
-// Edges with these styles point the same way, and both can be seen or neither can.
+// Edges with these styles point the same way and have the same color scheme, and both can be seen or
+// neither can.
 pub spec fn are_alike(a: Attributes, b: Attributes) -> Bool {
-  dir_of(a) == dir_of(b) and is_unseen(a) == is_unseen(b)
+  dir_of(a) == dir_of(b) and scheme_of(a) == scheme_of(b) and is_unseen(a) == is_unseen(b)
 }
 
 pub spec fn Kind.describes(self, style: Attributes) -> Bool {
@@ -27,6 +28,10 @@ pub spec fn Kind.describes(self, style: Attributes) -> Bool {
 
 spec fn dir_of(style: Attributes) -> [u8] {
   if style.get("dir") is some(dir) and dir != "" { dir } else { "forward" }
+}
+
+spec fn scheme_of(style: Attributes) -> [u8] {
+  if style.get("colorscheme") is some(scheme) { scheme } else { "" }
 }
 
 pub spec fn is_unseen(style: Attributes) -> Bool {

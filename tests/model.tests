@@ -33,15 +33,15 @@ table Stroke   | value: Str?          | is_visible: Bool {
   among_others | "bold, invis,dashed" | false
 }
 
-// The attributes that decide which edges may be combined.
-type Manner { dir: Dir, stroke: Stroke }
-
 table Scheme | value: Str? | means: Str {
   unset      | none        | ""
   empty      | ""          | ""
   blues      | "blues9"    | "blues9"
   reds       | "reds9"     | "reds9"
 }
+
+// The attributes that decide which edges may be combined.
+type Manner { dir: Dir, stroke: Stroke, scheme: Scheme }
 
 table Ink  | value: Str? {
   unset    | none
@@ -96,6 +96,7 @@ fn EdgePlan.settings(self) -> Settings {
   var settings = @look.settings()
   if @manner.dir.value is some(value) { settings["dir"] = value }
   if @manner.stroke.value is some(value) { settings["style"] = value }
+  if @manner.scheme.value is some(value) { settings["colorscheme"] = value }
   settings
 }
 
@@ -116,7 +117,9 @@ fn Backdrop.lends(self, name: Str) -> Settings {
 }
 
 fn Manner.is_like(self, other: Manner) -> Bool {
-  @dir.means == other.dir.means and @stroke.is_visible == other.stroke.is_visible
+  @dir.means == other.dir.means
+    and @stroke.is_visible == other.stroke.is_visible
+    and @scheme.means == other.scheme.means
 }
 
 fn style_of(settings: Settings) -> Style {
@@ -494,6 +497,17 @@ test "any edges with the same ends are combined as the model says" (manners: Lis
   expect_faithful_bundle(manners)
 }
 
+test "edges in every manner at once are combined as the model says" {
+  var manners = List<Manner>()
+  for dir in Dir.all {
+    for stroke in Stroke.all {
+      for scheme in Scheme.all { manners.push(Manner { dir, stroke, scheme }) }
+    }
+  }
+
+  expect_faithful_bundle(manners)
+}
+
 // Generated looks seldom agree for long. These mostly do, so there's much to factor and combine.
 test "busy diagrams with similar styles are drawn as the spec says" {
   var rng = random.new(7)
@@ -550,10 +564,14 @@ fn busy_plan(edit rng: random.Rng) -> Plan {
 
 fn byte(edit rng: random.Rng) -> u8 { u8(rng.below(256)) }
 
-const plain_manner = Manner { dir: :unset, stroke: :unset }
+const plain_manner = Manner { dir: :unset, stroke: :unset, scheme: :unset }
 
 fn usual_manner(edit rng: random.Rng) -> Manner {
-  Manner { dir: Dir.all[rng.below(Dir.all.size)], stroke: Stroke.all[rng.below(Stroke.all.size)] }
+  Manner {
+    dir: Dir.all[rng.below(Dir.all.size)],
+    stroke: Stroke.all[rng.below(Stroke.all.size)],
+    scheme: Scheme.all[rng.below(Scheme.all.size)],
+  }
 }
 
 fn usual_look(edit rng: random.Rng) -> Look {
