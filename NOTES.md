@@ -24,7 +24,8 @@
    one is kept.
 10. Only suspects take a view's highlight. Everything else in the view is styled just as it is
     without one.
-11. A combined edge has the same `dir` and visibility as every edge that it stands for.
+11. A combined edge has the same `dir`, visibility and color scheme as every edge that it stands
+    for.
 12. Markers, their edges and the note take nothing from my styles but the diagram's `fontcolor` and
     its scheme.
 

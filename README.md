@@ -87,9 +87,10 @@ inside it.
 - Rerouted edges that are alike, and go from the same place to the same place, become one. It's
   labeled "3 edges", or "calls (3 edges)" if they were all labeled "calls", and has the attributes
   that they all agree on.
-- Edges are alike if they have the same `dir`, and are both visible or both invisible. A `dir`
-  that's missing or empty counts as `forward`. An edge is invisible if its `style` contains `invis`,
-  and if such edges differ in `style`, the combined one has `style=invis`.
+- Edges are alike if they have the same `dir` and `colorscheme`, and are both visible or both
+  invisible. An empty value counts as missing, and a missing `dir` as `forward`.
+- An edge is invisible if its `style` contains `invis`. If such edges differ in `style`, the
+  combined one has `style=invis`.
 - Edges between visible nodes are left as they are.
 
 **Invisible edges still count.** Boxes, and a view's markers and note, count them like any others,
@@ -138,6 +139,8 @@ digraph {
 - `highlight` is a style that's laid over each suspect's own, in this view alone. Where both set an
   attribute, the highlight's value replaces the node's whole, even if it's empty. Nothing else takes
   anything from it.
+- A node has one `colorscheme`, so a highlight's colors and a suspect's own share it. If the suspect
+  is in `blues9`, a highlight's `red` doesn't exist. A name like `/x11/red` works in any scheme.
 - Only the shapes `record` and `Mrecord` have fields. If the highlight sets another, a record with
   an edge at one of its points keeps its own shape, and takes the rest. Any other record takes the
   shape, and shows each row as a line of text, as in "20 | next".
@@ -169,7 +172,8 @@ Proved for every diagram:
   the picture, whose ends are its own nodes and points, or else the boxes around them. Those ends
   are in the picture too. Rerouted edges that are alike and have the same ends are always combined,
   with the label, count and attributes described above, and edges between visible nodes never are.
-- **A combined edge has the same `dir` and visibility as every edge that it stands for.**
+- **A combined edge has the same `dir`, visibility and color scheme as every edge that it stands
+  for.**
 - **A view keeps the nearest nodes.** Each suspect is drawn as itself. No node is kept beyond your
   steps, or left out while a farther one is kept, and a tie goes to the one added first. Only
   suspects exceed the limit, and a node within the steps is only left out if the limit is reached.
