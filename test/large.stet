@@ -171,6 +171,36 @@ fn check_deep_chain() {
   }
 }
 
+// On a dark diagram, the even nodes are in one box and the odd ones in another. Each edge goes from
+// the first to the second, and they're of four kinds.
+fn check_kinds_of_edge() {
+  var diagram = Diagram<Int>.new(style: Style([("bgcolor", "black"), ("fontcolor", "white")]))
+  for n in 0..2 { diagram.add_cluster("c{n}") }
+  for n in 0..nodes { diagram.add_node(n, "", inside: "c{n % 2}") }
+  for n in 0..edges {
+    style = match n % 4 {
+      0 => Style([("tooltip", "{n}")])
+      1 => Style([("dir", "back")])
+      2 => Style([("style", "invis,setlinewidth({n})")])
+      else => Style([("colorscheme", "blues9")])
+    }
+
+    diagram.add_edge(2 * n % nodes, (2 * n + 1) % nodes, style: style)
+  }
+
+  folded = diagram.to_folded_dot(["c0", "c1"])
+  for kind in ["", ", dir=back", ", style=invis", ", colorscheme=blues9"] {
+    wanted = "folded_1 -> folded_2 [label=\"150,000 edges\"{kind}];"
+    if not folded.contains(wanted) { panic("{wanted} isn't in {folded}") }
+  }
+
+  view = diagram.to_focused_dot(List.filled_by(nodes / 2, n => 2 * n), 0)
+  if view.count(`"6 more edges", shape=plaintext, fontcolor=white]`) != nodes / 2
+      or view.count("[style=dashed, color=white]") != nodes / 2 {
+    panic("a marker is missing, or can't be seen")
+  }
+}
+
 fn main() {
   diagram = build()
   every_cluster = List.filled_by(clusters, n => "c{n}")
@@ -189,4 +219,5 @@ fn main() {
   check_view(diagram, nodes / 2, every_cluster)
   for spacing in [1, 3] { check_highlight(diagram, spacing) }
   check_deep_chain()
+  check_kinds_of_edge()
 }
