@@ -1,11 +1,9 @@
 # Notes
 
 ## Open questions
-- What should a highlight's `shape`, such as `doubleoctagon`, do to a record? The ticket says that
-  the highlight's value wins, but only `record` and `Mrecord` have fields for an edge to attach to,
-  and rule 6 outranks the ticket. So a record with an edge at one of its points keeps its own shape,
-  and takes the rest of the highlight. Any other record takes the shape, and shows its fields as
-  lines of text. Would you rather have every record keep its shape, or have such a view refused?
+- On a dark diagram, a combined edge has no `color` if its edges differ in theirs, so it's black on
+  black. The same goes for its label and `fontcolor`. It keeps just what its edges agree on, as you
+  asked. Should it fall back on the diagram's `fontcolor`, as a marker's edge does?
 
 ## Rules that must always hold
 1. Moving attributes into defaults never changes how any of my nodes or edges is styled.
@@ -33,6 +31,10 @@
 - The same calls always give the same text.
 - Edges are directed. The style `dir=none` hides the arrowheads, but folding still counts the two
   directions separately, and a view's steps still go by the way that the edge was added.
+- Edges' values of `dir` and `colorscheme` are compared as they're written. So an edge with
+  `colorscheme=x11` doesn't combine with one that has none, though Graphviz would draw them alike.
+- A marker counts edges of every `dir`, visibility and scheme together. Its own edge is visible, and
+  points the way that they were added.
 - Nodes are identified as `n0`, `n1` and so on, in the order in which they were added. Clusters are
   `cluster_1` and so on, and the box of `cluster_1` is `folded_1`. Folding changes no identifier,
   and nor does a view. Its markers are `more_0` and so on, and its note is `not_shown`.

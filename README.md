@@ -143,7 +143,8 @@ digraph {
   is in `blues9`, a highlight's `red` doesn't exist. A name like `/x11/red` works in any scheme.
 - Only the shapes `record` and `Mrecord` have fields. If the highlight sets another, a record with
   an edge at one of its points keeps its own shape, and takes the rest. Any other record takes the
-  shape, and shows each row as a line of text, as in "20 | next".
+  shape, and shows each row as a line of text, as in "20 | next". So put a color in the highlight
+  too, since a shape alone can leave a suspect unmarked.
 
 A view is refused if it has no suspect, names a node or a cluster that isn't there, or has negative
 steps or a negative limit.
