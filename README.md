@@ -93,6 +93,10 @@ inside it.
   combined one has `style=invis`.
 - Edges between visible nodes are left as they are.
 
+**A combined edge can be black on black.** It only has a `color` that all its edges agree on, and
+doesn't take the diagram's. So on a dark diagram, edges of different colors combine into a black
+one. The same goes for its label, if they differ in `fontcolor`.
+
 **Invisible edges still count.** Boxes, and a view's markers and note, count them like any others,
 and a view's steps follow them. So an edge that's only there for layout can bring a node into a
 view, or show up as "1 more edge".
@@ -128,8 +132,8 @@ digraph {
 - Kept nodes, and all the edges between them, are drawn as in the whole picture. A cluster with no
   kept node has neither a frame nor a box.
 - The edges from a node, a point or a box to left-out nodes become one dashed edge, to a marker that
-  counts them. Those that arrive from left-out nodes get another. The note counts the left-out
-  nodes, and the edges between them.
+  counts them all, whatever their styles. Those that arrive from left-out nodes get another. The
+  note counts the left-out nodes, and the edges between them. Both have the shape `plaintext`.
 - **On a dark diagram, set `fontcolor` in the diagram's own style,** or the markers and the note are
   black on black. They take it as their `fontcolor`, and the markers' edges as their `color`, each
   with the diagram's `colorscheme`. An empty value counts as missing, and without a `fontcolor` they
@@ -142,9 +146,10 @@ digraph {
 - A node has one `colorscheme`, so a highlight's colors and a suspect's own share it. If the suspect
   is in `blues9`, a highlight's `red` doesn't exist. A name like `/x11/red` works in any scheme.
 - Only the shapes `record` and `Mrecord` have fields. If the highlight sets another, a record with
-  an edge at one of its points keeps its own shape, and takes the rest. Any other record takes the
-  shape, and shows each row as a line of text, as in "20 | next". So put a color in the highlight
-  too, since a shape alone can leave a suspect unmarked.
+  an edge at one of its points keeps its own shape and takes the rest, even if that edge is only
+  counted in a marker. Any other record takes the shape, and shows each row as a line of text, as in
+  "20 | next". So put a color in the highlight too, since a shape alone can leave a suspect
+  unmarked.
 
 A view is refused if it has no suspect, names a node or a cluster that isn't there, or has negative
 steps or a negative limit.
