@@ -1,19 +1,6 @@
-import ./graph { Edge, End, Node }
+import ./samples { graph_of }
 
-fn sample(edges: [(Size, Size)]) -> Graph {
-  var graph = Graph.new("", Map())
-  for _ in 0..6 {
-    graph.add_node(Node { label: :text(""), style: Map(), cluster: 0 })
-  }
-
-  for (from, to) in edges {
-    graph.add_edge(Edge { from: at(from), to: at(to), label: "", style: Map() })
-  }
-
-  graph
-}
-
-fn at(node: Size) -> End { End { node, point: none } }
+fn six_nodes(edges: [(Size, Size)]) -> Graph { graph_of([], [0, 0, 0, 0, 0, 0], edges) }
 
 fn kept_of(
   edges: [(Size, Size)],
@@ -22,7 +9,7 @@ fn kept_of(
   direction: Direction = :both,
   limit: Int? = none,
 ) -> List<Int> {
-  kept = nearest(sample(edges), Set.of(suspects), steps, direction, limit)
+  kept = nearest(six_nodes(edges), Set.of(suspects), steps, direction, limit)
   List.filled_by(kept.size, node => node).filter(node => kept[node])
 }
 
@@ -39,7 +26,7 @@ test "a path that goes both ways may turn at each step" {
 }
 
 test "a distance is the fewest steps from any suspect" {
-  next = neighbors(sample([(0, 1), (1, 2), (2, 3), (0, 2), (4, 3), (3, 3)]), :outward)
+  next = neighbors(six_nodes([(0, 1), (1, 2), (2, 3), (0, 2), (4, 3), (3, 3)]), :outward)
   expect distances(next, Set.of([0]), 9) == [0, 1, 1, 2, none, none]
   expect distances(next, Set.of([0, 4]), 9) == [0, 1, 1, 1, 0, none]
 }

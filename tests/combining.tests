@@ -1,21 +1,13 @@
 // Which rerouted edges are combined, and what the combined edge has.
-import dotgraph { Diagram, Style }
+import dotgraph { Style }
+import ./helpers { listed, three_nodes }
 import ./reader { read_dot }
-
-// The cluster k holds b and c.
-fn three_nodes() -> Diagram<Text> {
-  var diagram = Diagram<Text>.new()
-  diagram.add_cluster("k")
-  diagram.add_node("a", "a")
-  for name in ["b", "c"] { diagram.add_node(name, name, inside: "k") }
-  diagram
-}
 
 // Everything that each edge from a to the box has, whether it's written on it or is a default.
 fn edges_to_box(dot: Str) -> List<Text> {
   read_dot(dot).arrows.map(arrow => {
     expect arrow.from == "n0" and arrow.to == "folded_1"
-    arrow.settings.map((name, value) => "{name}={value}").sorted().join(" ")
+    listed(arrow.settings)
   })
 }
 

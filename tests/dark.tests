@@ -1,20 +1,14 @@
 // What a view's markers, their edges and its note take from the diagram's style.
-import dotgraph { Diagram, Style }
-import ./reader { Settings, read_dot }
+import dotgraph { Style }
+import ./helpers { listed, three_nodes }
+import ./reader { read_dot }
 
 fn view_on_black(style: [(Str, Str)]) -> Text {
   var on_black = Style(style)
   on_black.set("bgcolor", "black")
-  var diagram = Diagram<Text>.new(style: on_black)
-  diagram.add_cluster("k")
-  diagram.add_node("a", "a")
-  for name in ["b", "c"] { diagram.add_node(name, name, inside: "k") }
+  var diagram = three_nodes(on_black)
   diagram.add_edge("a", "b")
   diagram.to_focused_dot(["a"], 0, highlight: Style([("fontcolor", "red")]))
-}
-
-fn listed(settings: Settings) -> Text {
-  settings.map((name, value) => "{name}={value}").sorted().join(" ")
 }
 
 // Everything that each node has, and then each edge.

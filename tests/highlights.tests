@@ -1,5 +1,6 @@
 import dotgraph { Diagram, Field, Style }
-import ./reader { Drawing, read_dot, shown }
+import ./helpers { listed }
+import ./reader { Drawing, read_dot }
 
 fn widgets() -> Diagram<Text> {
   var diagram = Diagram<Text>.new()
@@ -41,9 +42,7 @@ fn captioned() -> Style { Style([("color", ""), ("xlabel", `the "leak"`)]) }
 const gray_widget = "color=gray label=Widget shape=box style=rounded"
 
 // Everything that a node has, whether it's written on the node or comes from a default.
-fn Drawing.look(self, id: Str) -> Text {
-  @nodes[id].settings.map((name, value) => "{name}={shown(value)}").sorted().join(" ")
-}
+fn Drawing.look(self, id: Str) -> Text { listed(@nodes[id].settings) }
 
 test "a suspect has the attributes of both styles, and nothing else changes" {
   view = read_dot(widgets().to_focused_dot(["w2"], 1, highlight: thick_red()))

@@ -2,6 +2,7 @@
 // drawn with what the spec says. The model is slow and plain, and calls nothing of the package's.
 import dotgraph { Diagram, Direction, Field, Style }
 import random
+import ./helpers { is_marker_or_note }
 import ./reader { Arrow, Drawing, Part, Settings, read_dot, read_record, shown }
 
 // There are only a few values of each kind, so that they often coincide.
@@ -373,7 +374,7 @@ fn expect_faithful_view(take plan: Plan, view: View) {
 
   // Without those, it's the picture of the kept nodes and the edges between them.
   drawing = without_marker_edges(drawing)
-  drawing.nodes.retain((_, node) => not is_bare(node.settings))
+  drawing.nodes.retain((_, node) => not is_marker_or_note(node.settings))
   plan.edges =
     plan.edges.filter(edge => kept.has(plan.node(edge.from)) and kept.has(plan.node(edge.to)))
   expect_nodes(plan, kept, diagram, drawing)
@@ -409,14 +410,12 @@ fn Plan.has_edge_at_a_side(self, node: Int) -> Bool {
   })
 }
 
-fn is_bare(settings: Settings) -> Bool { settings["shape"] == "plaintext" }
-
 fn without_marker_edges(drawing: Drawing) -> Drawing {
   Drawing {
     ..drawing,
     arrows: drawing.arrows.filter(arrow => {
-      not is_bare(drawing.nodes[arrow.from].settings)
-        and not is_bare(drawing.nodes[arrow.to].settings)
+      not is_marker_or_note(drawing.nodes[arrow.from].settings)
+        and not is_marker_or_note(drawing.nodes[arrow.to].settings)
     }),
   }
 }
@@ -441,7 +440,7 @@ fn expect_markers_and_note(plan: Plan, kept: [Int], diagram: Diagram<Int>, drawi
 
   var seen = List<Text>()
   for id, node in drawing.nodes {
-    if not is_bare(node.settings) { continue }
+    if not is_marker_or_note(node.settings) { continue }
     expect node.inside == "" and look_of(node.settings) == plan.backdrop.lends("fontcolor")
     var text = label_of(node.settings)
     for arrow in drawing.arrows {

@@ -1,4 +1,5 @@
 import dotgraph { Diagram, Field, Style }
+import ./helpers { is_marker_or_note }
 import ./reader { Drawing, read_dot, shown }
 
 fn service() -> Diagram<Text> {
@@ -31,10 +32,11 @@ fn service() -> Diagram<Text> {
 
 fn Drawing.label(self, id: Str) -> Text { shown(@nodes[id].settings["label"]) }
 
-fn Drawing.is_bare(self, id: Str) -> Bool { @nodes[id].settings.get("shape") == "plaintext" }
-
 fn Drawing.labels(self) -> List<Text> {
-  @nodes.keys().filter(id => not @is_bare(id)).map(id => @label(id)).sorted()
+  @nodes.keys()
+    .filter(id => not is_marker_or_note(@nodes[id].settings))
+    .map(id => @label(id))
+    .sorted()
 }
 
 fn Drawing.frames(self) -> List<Text> {
