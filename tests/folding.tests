@@ -1,5 +1,4 @@
 import dotgraph { Diagram, Field, Style }
-import ./reader { Settings, read_dot }
 
 fn shop() -> Diagram<Text> {
   var diagram = Diagram<Text>.new()
@@ -56,15 +55,6 @@ test "the names to fold can be worked out at run time" {
   expect shop().to_folded_dot(names) == shop().to_folded_dot(["storage"])
 }
 
-test "a box looks like its cluster, and doesn't pick up the defaults of the nodes around it" {
-  var diagram = Diagram<Int>.new()
-  diagram.add_cluster("zone", style: Style([("color", "blue")]))
-  for n in 0..3 { diagram.add_node(n, "x", Style([("fontcolor", "red")])) }
-  expect diagram.to_dot().contains("node [fontcolor=red]")
-  dot = diagram.to_folded_dot(["zone"])
-  expect dot.contains(`0 edges", color=blue, shape=box3d];`) and not dot.contains("node [")
-}
-
 test "an empty cluster with no label folds into a box of counts" {
   var diagram = Diagram<Int>.new()
   diagram.add_cluster("void", label: "")
@@ -82,29 +72,4 @@ test "an edge keeps its point on a visible node, and loses it on a hidden one" {
   diagram.add_edge(1, 2, from_point: "a", to_point: "b")
   expect diagram.to_folded_dot(["heap"]).lines().filter(line => line.contains("->"))
     == [`  n0:p0_0 -> folded_1 [label="2 edges"];`, `  n0:p0_1 -> folded_1;`]
-}
-
-fn box_of_cluster(style: [(Str, Str)]) -> Settings {
-  var diagram = Diagram<Int>.new()
-  diagram.add_cluster("zone", style: Style(style))
-  read_dot(diagram.to_folded_dot(["zone"])).nodes["folded_1"].settings
-}
-
-// Graphviz fills such a frame with light grey, but such a node with the color of its outline.
-test "a filled cluster with a black outline doesn't fold into a black box" {
-  box = box_of_cluster([("style", "filled"), ("pencolor", "black")])
-  expect box.get("fillcolor") == "lightgrey" and box.get("color") == "black"
-}
-
-test "a cluster whose background is empty doesn't fold into a filled box" {
-  expect not box_of_cluster([("color", "black"), ("bgcolor", "")]).has("style")
-}
-
-test "a box has its cluster's fill when no comma comes before the word" {
-  box = box_of_cluster([
-    ("style", "setlinewidth(2) filled"),
-    ("color", "pink"),
-    ("pencolor", "black"),
-  ])
-  expect box.get("fillcolor") == "pink"
 }

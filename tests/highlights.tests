@@ -93,7 +93,7 @@ test "a highlighted record keeps its fields, and its edges leave where they did"
   ]
 }
 
-test "with no highlight, or one that sets nothing, a view has the text that it always had" {
+test "with no highlight, or one that sets nothing, a suspect is written like any other node" {
   dot = widgets().to_focused_dot(["w2"], 1)
   expect widgets().to_focused_dot(["w2"], 1, highlight: Style([])) == dot
   expect dot.lines() == [

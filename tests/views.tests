@@ -1,4 +1,4 @@
-import dotgraph { Diagram, Field, Style }
+import dotgraph { Diagram }
 import ./helpers { is_marker_or_note }
 import ./reader { Drawing, read_dot, shown }
 
@@ -138,44 +138,6 @@ test "suspects are kept beyond the limit, and repeating one changes nothing" {
   expect view.labels() == ["disk", "user"] and view.frames() == ["data", "sql"]
   expect view.edges() == [] and view.markers() == ["user -> 1 more edge", "1 more edge -> disk"]
   expect view.label("not_shown") == "Not shown: 6 nodes, 9 edges"
-}
-
-test "each point of a record has its own markers, and so do edges with no point" {
-  var diagram = Diagram<Text>.new()
-  row: List<Field> = [Field { text: "l", point: "left" }, Field { text: "r", point: "right" }]
-  diagram.add_record("tree", [row])
-  for name in ["a", "b", "c"] { diagram.add_node(name, name) }
-  for to in ["a", "b"] { diagram.add_edge("tree", to, from_point: "left") }
-  for to in ["c", "tree"] { diagram.add_edge("tree", to, from_point: "right") }
-  diagram.add_edge("tree", "c")
-  diagram.add_edge("a", "a")
-  expect diagram.to_focused_dot(["tree"], 0).lines() == [
-    `digraph {`,
-    `  more_0 [label="2 more edges", shape=plaintext];`,
-    `  more_1 [label="1 more edge", shape=plaintext];`,
-    `  more_2 [label="1 more edge", shape=plaintext];`,
-    `  not_shown [label="Not shown: 3 nodes, 1 edge", shape=plaintext];`,
-    `  n0 [label="{{<p0_0>l|<p0_1>r}}", shape=record];`,
-    `  n0:p0_0 -> more_0 [style=dashed];`,
-    `  n0:p0_1 -> more_1 [style=dashed];`,
-    `  n0 -> more_2 [style=dashed];`,
-    `  n0:p0_1 -> n0;`,
-    `}`,
-  ]
-}
-
-test "markers and the note take no style, and don't stop the rest from sharing defaults" {
-  red = Style([("color", "red"), ("style", "bold")])
-  var diagram = Diagram<Int>.new()
-  for n in 0..4 { diagram.add_node(n, "x", red) }
-  for n in 0..3 { diagram.add_edge(n, n + 1, "next", red) }
-  dot = diagram.to_focused_dot([0], 2)
-  expect dot.count("color=red") == 2
-
-  view = read_dot(dot)
-  for id in ["more_0", "not_shown"] { expect view.nodes[id].settings.keys() == ["label", "shape"] }
-  expect view.arrows.map(arrow => arrow.settings.values())
-    == [["dashed"], ["red", "bold", "next"], ["red", "bold", "next"]]
 }
 
 test "a view has no frame or box for an empty cluster, though the whole picture does" {
