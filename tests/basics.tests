@@ -1,4 +1,4 @@
-import dotgraph { Diagram, Style }
+import dotgraph { Diagram, Problem, Style }
 
 type Thing = user(Int) | order(Int)
 
@@ -56,4 +56,24 @@ test "an attribute's name and value are escaped" {
   var diagram = Diagram<Int>.new()
   diagram.add_node(1, "a", Style([("x]", `"\`), ("xlabel", "a&b"), ("URL", "?a&b")]))
   expect diagram.to_dot().contains(`[label=a, "x]"="\"\\", xlabel="a&amp;b", URL="?a&b"];`)
+}
+
+test "each problem says what's wrong" {
+  messages: List<(Problem, Str)> = [
+    (:duplicate_node, "the node is already in the diagram"),
+    (:unknown_source, "the edge starts at a node that hasn't been added"),
+    (:unknown_target, "the edge ends at a node that hasn't been added"),
+    (:duplicate_cluster("x"), `there is already a cluster named "x"`),
+    (:unknown_cluster("x"), `there is no cluster named "x"`),
+    (:duplicate_point("x"), `two fields have an attachment point named "x"`),
+    (:unknown_point("x"), `the node has no attachment point named "x"`),
+    (:not_a_record_shape("x"), `fields need the shape record or Mrecord, and not "x"`),
+    (:reserved_attribute("x"), `a style can't set "x", which the diagram sets itself`),
+    (:no_suspects, "a view needs at least one suspect"),
+    (:unknown_suspect, "a suspect is a node that hasn't been added"),
+    (:negative_steps, "the number of steps can't be negative"),
+    (:negative_limit, "the limit on nodes can't be negative"),
+  ]
+
+  for (problem, message) in messages { expect "{problem}" == message }
 }

@@ -41,6 +41,22 @@ test "a repeated or unknown cluster is refused, and changes nothing" {
   expect diagram.to_dot() == before and not diagram.has_node(1)
 }
 
+test "no line is indented by more than 32 spaces" {
+  var diagram = Diagram<Int>.new()
+  diagram.add_cluster("1")
+  for level in 2..=20 { diagram.add_cluster("{level}", inside: "{level - 1}") }
+  diagram.add_node(0, "x", inside: "20")
+  dot = diagram.to_dot()
+  lines = dot.lines()
+  expect lines.has(" ".repeat(30) + "subgraph cluster_15 \{")
+  for level in 16..=20 {
+    expect lines.has(" ".repeat(32) + "subgraph cluster_{level} \{")
+  }
+
+  expect lines.has(" ".repeat(32) + "n0 [label=x];")
+  expect not dot.contains(" ".repeat(33))
+}
+
 test "clusters may nest more deeply than a recursion could follow" {
   depth = 100_000
   var diagram = Diagram<Int>.new()

@@ -76,3 +76,17 @@ test "a missing color scheme is the same as an empty one" {
   diagram.add_edge("a", "c", style: Style([("color", "red")]))
   expect edges_to_box(diagram.to_folded_dot(["k"])) == ["color=red label=2 edges"]
 }
+
+test "a missing color scheme isn't the same as x11" {
+  var diagram = three_nodes()
+  diagram.add_edge("a", "b", style: Style([("colorscheme", "x11")]))
+  diagram.add_edge("a", "c")
+  expect edges_to_box(diagram.to_folded_dot(["k"])) == ["colorscheme=x11", ""]
+}
+
+test "a combined edge has no color if its edges differ, even on a dark diagram" {
+  var diagram = three_nodes(Style([("bgcolor", "black"), ("fontcolor", "white")]))
+  diagram.add_edge("a", "b", style: Style([("color", "red"), ("fontcolor", "white")]))
+  diagram.add_edge("a", "c", style: Style([("color", "green"), ("fontcolor", "white")]))
+  expect edges_to_box(diagram.to_folded_dot(["k"])) == ["fontcolor=white label=2 edges"]
+}

@@ -36,6 +36,70 @@ test "the commonest value becomes the default, of the diagram or of a cluster" {
     """
 }
 
+test "a tie goes to the first value" {
+  var diagram = Diagram<Int>.new()
+  for n, color in ["blue", "red", "red", "blue"] { diagram.add_node(n, "x", colored(color)) }
+  expect diagram.to_dot().lines() == [
+    `digraph {`,
+    `  node [color=blue];`,
+    `  n0 [label=x];`,
+    `  n1 [label=x, color=red];`,
+    `  n2 [label=x, color=red];`,
+    `  n3 [label=x];`,
+    `}`,
+  ]
+}
+
+test "a cluster has one vote in its parent, and needs two more votes to replace a default" {
+  var diagram = Diagram<Int>.new()
+  for name in ["k", "m"] { diagram.add_cluster(name) }
+  for n in 0..2 { diagram.add_node(n, "x", colored("red")) }
+  for n in 2..6 {
+    diagram.add_node(n, "x", colored(if n == 2 { "red" } else { "blue" }), "k")
+  }
+
+  for n in 6..9 {
+    diagram.add_node(n, "x", colored(if n == 6 { "red" } else { "blue" }), "m")
+  }
+
+  expect diagram.to_dot().lines() == [
+    `digraph {`,
+    `  node [color=red];`,
+    `  n0 [label=x];`,
+    `  n1 [label=x];`,
+    `  subgraph cluster_1 {`,
+    `    node [color=blue];`,
+    `    n2 [label=x, color=red];`,
+    `    n3 [label=x];`,
+    `    n4 [label=x];`,
+    `    n5 [label=x];`,
+    `    graph [label=k];`,
+    `  }`,
+    `  subgraph cluster_2 {`,
+    `    n6 [label=x];`,
+    `    n7 [label=x, color=blue];`,
+    `    n8 [label=x, color=blue];`,
+    `    graph [label=m];`,
+    `  }`,
+    `}`,
+  ]
+}
+
+test "a cluster declares the defaults that it replaces in their old order, and then new ones" {
+  var diagram = Diagram<Int>.new()
+  diagram.add_cluster("k")
+  for n in 0..2 {
+    diagram.add_node(n, "x", Style([("color", "red"), ("shape", "box")]))
+  }
+
+  for n in 2..4 {
+    diagram.add_node(n, "x", Style([("penwidth", "2"), ("shape", "oval"), ("color", "blue")]), "k")
+  }
+
+  expect diagram.to_dot().lines().filter(line => line.contains("node ["))
+    == ["  node [color=red, shape=box];", "    node [color=blue, shape=oval, penwidth=2];"]
+}
+
 test "what separate clusters share is written once, and an empty cluster isn't in the way" {
   var diagram = Diagram<Text>.new()
   diagram.add_cluster("empty")

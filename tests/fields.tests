@@ -68,6 +68,15 @@ test "rows are stacked by braces in a graph that runs down or up" {
   expect diagram.to_dot().contains(`label="{Pair\<T\>|{<p1_0>left|<p1_1>right}}"`)
 }
 
+test "a record may have no rows, and a row may have no fields" {
+  (rankdir, no_rows, empty_row) = each(("TB", `{}`, `{x||y}`), ("LR", "", "x||y"))
+  var diagram = Diagram<Int>.new(style: Style([("rankdir", rankdir)]))
+  diagram.add_record(1, [])
+  diagram.add_record(2, [[Field { text: "x" }], [], [Field { text: "y" }]])
+  dot = diagram.to_dot()
+  expect dot.contains("n0 [label=\"{no_rows}\"];") and dot.contains("n1 [label=\"{empty_row}\"];")
+}
+
 test "a text isn't split into fields when its node has a record's shape" {
   var diagram = Diagram<Int>.new()
   diagram.add_node(1, "a|b", Style([("shape", each("record", "Mrecord"))]))

@@ -1,4 +1,5 @@
 import dotgraph { Diagram, Field, Style }
+import ./helpers { three_nodes }
 
 fn shop() -> Diagram<Text> {
   var diagram = Diagram<Text>.new()
@@ -72,4 +73,11 @@ test "an edge keeps its point on a visible node, and loses it on a hidden one" {
   diagram.add_edge(1, 2, from_point: "a", to_point: "b")
   expect diagram.to_folded_dot(["heap"]).lines().filter(line => line.contains("->"))
     == [`  n0:p0_0 -> folded_1 [label="2 edges"];`, `  n0:p0_1 -> folded_1;`]
+}
+
+test "lhead is written as given, even if its cluster is folded" {
+  var diagram = three_nodes(Style([("compound", "true")]))
+  diagram.add_edge("a", "b", style: Style([("lhead", "cluster_1")]))
+  dot = diagram.to_folded_dot(["k"])
+  expect dot.lines().has("  n0 -> folded_1 [lhead=cluster_1];") and not dot.contains("subgraph")
 }
