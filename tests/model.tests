@@ -1,112 +1,13 @@
 // Builds generated diagrams, folds or focuses them, reads the DOT back, and compares what would be
 // drawn with what the spec says. The model is slow and plain, and calls nothing of the package's.
-import dotgraph { Diagram, Direction, Field, Style }
+import dotgraph { Diagram, Field, Style }
 import random
 import ./helpers { is_marker_or_note }
+import ./model/plans {
+  Backdrop, Dir, Manner, NodePlan, Plan, Scheme, Side, Stroke, View, bundle, busy_plan, name_of,
+  narrow_view,
+}
 import ./reader { Arrow, Drawing, Part, Settings, read_dot, read_record, shown }
-
-// There are only a few values of each kind, so that they often coincide.
-type Value = red | blue
-type Look { color: Value?, fontname: Value? }
-type Side = left | right
-type Highlight { look: Look, shape: Outline? }
-
-table Outline    | shape: Str {
-  octagon        | "octagon"
-  rounded_record | "Mrecord"
-}
-
-table Dir | value: Str? | means: Str {
-  unset   | none        | "forward"
-  empty   | ""          | "forward"
-  forward | "forward"   | "forward"
-  back    | "back"      | "back"
-  both    | "both"      | "both"
-  neither | "none"      | "none"
-}
-
-table Stroke   | value: Str?          | is_visible: Bool {
-  unset        | none                 | true
-  empty        | ""                   | true
-  dashed       | "dashed"             | true
-  invis        | "invis"              | false
-  invisible    | "invisible"          | false
-  among_others | "bold, invis,dashed" | false
-}
-
-table Scheme | value: Str? | means: Str {
-  unset      | none        | ""
-  empty      | ""          | ""
-  blues      | "blues9"    | "blues9"
-  reds       | "reds9"     | "reds9"
-}
-
-// The attributes that decide which edges may be combined.
-type Manner { dir: Dir, stroke: Stroke, scheme: Scheme }
-
-table Ink  | value: Str? {
-  unset    | none
-  empty    | ""
-  named    | "white"
-  numbered | "2"
-  quoted   | "#fff \"]; x ["
-}
-
-// The style of the diagram itself.
-type Backdrop { look: Look, fontcolor: Ink, scheme: Scheme }
-
-// Each u8 picks one of the clusters or nodes that there are.
-type ClusterPlan { parent: u8, look: Look, is_folded: Bool }
-type NodePlan { cluster: u8, look: Look }
-
-type EdgePlan {
-  from: u8,
-  to: u8,
-  from_side: Side?,
-  to_side: Side?,
-  label: Value?,
-  look: Look,
-  manner: Manner,
-}
-
-type Plan {
-  backdrop: Backdrop,
-  clusters: List<ClusterPlan>,
-  nodes: List<NodePlan>,
-  edges: List<EdgePlan>,
-}
-
-type View {
-  suspects: List<u8>,
-  steps: Size,
-  direction: Direction,
-  limit: Size?,
-  highlight: Highlight,
-}
-
-fn Look.pairs(self) -> List<(Str, Str)> {
-  var pairs = List<(Str, Str)>()
-  if @color is some(value) { pairs.push(("color", value.name)) }
-  if @fontname is some(value) { pairs.push(("fontname", value.name)) }
-  pairs
-}
-
-fn Look.settings(self) -> Settings { Map.of(@pairs(), ((name, value)) => ("{name}", "{value}")) }
-
-fn EdgePlan.settings(self) -> Settings {
-  var settings = @look.settings()
-  if @manner.dir.value is some(value) { settings["dir"] = value }
-  if @manner.stroke.value is some(value) { settings["style"] = value }
-  if @manner.scheme.value is some(value) { settings["colorscheme"] = value }
-  settings
-}
-
-fn Backdrop.settings(self) -> Settings {
-  var settings = @look.settings()
-  if @fontcolor.value is some(value) { settings["fontcolor"] = value }
-  if @scheme.value is some(value) { settings["colorscheme"] = value }
-  settings
-}
 
 // What a marker, its edge or the note has, if it takes the diagram's font color under this name.
 fn Backdrop.lends(self, name: Str) -> Settings {
@@ -128,13 +29,6 @@ fn style_of(settings: Settings) -> Style {
   for name, value in settings { style.set(name, value) }
   style
 }
-
-// Picks one of the first `count` clusters, or the top level.
-fn picked(pick: u8, count: Int) -> Int? { Size.of(Int(pick) % (count + 1) - 1) }
-
-fn Plan.parent(self, cluster: Int) -> Int? { picked(@clusters[cluster].parent, cluster) }
-fn Plan.home(self, node: Int) -> Int? { picked(@nodes[node].cluster, @clusters.size) }
-fn Plan.node(self, pick: u8) -> Int { Int(pick) % @nodes.size }
 
 // The outermost folded cluster among this one and those around it.
 fn Plan.box(self, cluster: Int?) -> Int? {
@@ -173,27 +67,20 @@ fn Plan.kept(self, view: View) -> List<Int> {
   near
 }
 
-fn Plan.folded_names(self) -> List<Text> {
-  var folded = List<Text>()
-  for n, cluster in @clusters {
-    if cluster.is_folded { folded.push("c{n}") }
-  }
-
-  folded
-}
-
-fn name_of(cluster: Int?) -> Text? { "c{try cluster}" }
-
 // Every node has the same label.
 fn Plan.build(self) -> Diagram<Int> {
   var diagram = Diagram<Int>.new(style: style_of(@backdrop.settings()))
   for n, cluster in @clusters {
-    diagram.add_cluster("c{n}", style: Style(cluster.look.pairs()), inside: name_of(@parent(n)))
+    diagram.add_cluster(
+      "c{n}",
+      style: style_of(cluster.look.settings()),
+      inside: name_of(@parent(n)),
+    )
   }
 
   for n, node in @nodes {
     row = Side.all.map(side => Field { text: side.name, point: side.name })
-    diagram.add_record(n, [row], Style(node.look.pairs()), name_of(@home(n)))
+    diagram.add_record(n, [row], style_of(node.look.settings()), name_of(@home(n)))
   }
 
   for edge in @edges {
@@ -388,7 +275,7 @@ fn expect_highlighted(plan: Plan, view: View, diagram: Diagram<Int>, plain: Draw
   var wanted = copy plain
   for suspect in suspects {
     edit settings = wanted.nodes["n{suspect}"].settings
-    for (name, value) in view.highlight.look.pairs() { settings[name] = value }
+    for name, value in view.highlight.look.settings() { settings[name] = value }
     if view.highlight.shape == :rounded_record { settings["shape"] = "Mrecord" }
     if view.highlight.shape == :octagon and not plan.has_edge_at_a_side(suspect) {
       settings["shape"] = "octagon"
@@ -396,8 +283,7 @@ fn expect_highlighted(plan: Plan, view: View, diagram: Diagram<Int>, plain: Draw
     }
   }
 
-  var highlight = Style(view.highlight.look.pairs())
-  if view.highlight.shape is some(outline) { highlight.set("shape", outline.shape) }
+  highlight = style_of(view.highlight.settings())
   folded = plan.folded_names()
   dot = diagram.to_focused_dot(suspects, view.steps, view.direction, view.limit, folded, highlight)
   expect read_dot(dot) == wanted
@@ -476,24 +362,8 @@ test "any view is drawn as the model says" (first: NodePlan, plan: Plan, suspect
   )
 }
 
-fn plain_edge(from: u8, to: u8, manner: Manner) -> EdgePlan {
-  look = Look { color: :red, fontname: none }
-  EdgePlan { from, to, from_side: none, to_side: none, label: :blue, look, manner }
-}
-
-// The nodes 1 and 2 are in a box, so all these edges have the same ends.
-fn expect_faithful_bundle(manners: [Manner]) {
-  look = Look { color: none, fontname: none }
-  expect_faithful(Plan {
-    backdrop: Backdrop { look, fontcolor: :unset, scheme: :unset },
-    clusters: [ClusterPlan { parent: 0, look, is_folded: true }],
-    nodes: [u8(0), 1, 1].map(cluster => NodePlan { cluster, look }),
-    edges: List.filled_by(manners.size, at => plain_edge(0, u8(1 + at % 2), manners[at])),
-  })
-}
-
 test "any edges with the same ends are combined as the model says" (manners: List<Manner>) {
-  expect_faithful_bundle(manners)
+  expect_faithful(bundle(manners))
 }
 
 test "edges in every manner at once are combined as the model says" {
@@ -504,83 +374,18 @@ test "edges in every manner at once are combined as the model says" {
     }
   }
 
-  expect_faithful_bundle(manners)
+  expect_faithful(bundle(manners))
 }
 
-// Generated looks seldom agree for long. These mostly do, so there's much to factor and combine.
 test "busy diagrams with similar styles are drawn as the spec says" {
   var rng = random.new(7)
   for _ in 0..300 { expect_faithful(busy_plan(edit rng)) }
 }
 
-// With few suspects, few steps and a low limit, most of these leave something out.
 test "narrow views of busy diagrams are drawn as the model says" {
   var rng = random.new(11), highlight_rng = random.new(13)
   for _ in 0..600 {
-    view = View {
-      suspects: List.filled_by(1 + rng.below(2), _ => byte(edit rng)),
-      steps: rng.below(4),
-      direction: Direction.all[rng.below(3)],
-      limit: if rng.below(2) == 0 { rng.below(9) } else { none },
-      highlight: Highlight {
-        look: usual_look(edit highlight_rng),
-        shape: Outline.all.get(highlight_rng.below(3)),
-      },
-    }
-
+    view = narrow_view(edit rng, edit highlight_rng)
     expect_faithful_view(busy_plan(edit rng), view)
-  }
-}
-
-fn busy_plan(edit rng: random.Rng) -> Plan {
-  clusters = List.filled_by(rng.below(7), _ => {
-    ClusterPlan { parent: byte(edit rng), look: usual_look(edit rng), is_folded: rng.below(3) == 0 }
-  })
-
-  nodes = List.filled_by(1 + rng.below(14), _ => {
-    NodePlan { cluster: byte(edit rng), look: usual_look(edit rng) }
-  })
-
-  is_varied = rng.below(2) == 0
-  edges = List.filled_by(rng.below(30), _ => EdgePlan {
-    from: byte(edit rng),
-    to: byte(edit rng),
-    from_side: if rng.below(3) == 0 { Side.all[rng.below(2)] } else { none },
-    to_side: if rng.below(3) == 0 { Side.all[rng.below(2)] } else { none },
-    label: usual_value(edit rng),
-    look: usual_look(edit rng),
-    manner: if is_varied { usual_manner(edit rng) } else { plain_manner },
-  })
-
-  backdrop = Backdrop {
-    look: usual_look(edit rng),
-    fontcolor: Ink.all[rng.below(Ink.all.size)],
-    scheme: Scheme.all[rng.below(Scheme.all.size)],
-  }
-
-  Plan { backdrop, clusters, nodes, edges }
-}
-
-fn byte(edit rng: random.Rng) -> u8 { u8(rng.below(256)) }
-
-const plain_manner = Manner { dir: :unset, stroke: :unset, scheme: :unset }
-
-fn usual_manner(edit rng: random.Rng) -> Manner {
-  Manner {
-    dir: Dir.all[rng.below(Dir.all.size)],
-    stroke: Stroke.all[rng.below(Stroke.all.size)],
-    scheme: Scheme.all[rng.below(Scheme.all.size)],
-  }
-}
-
-fn usual_look(edit rng: random.Rng) -> Look {
-  Look { color: usual_value(edit rng), fontname: usual_value(edit rng) }
-}
-
-fn usual_value(edit rng: random.Rng) -> Value? {
-  match rng.below(12) {
-    0 => none
-    1..=3 => :blue
-    else => :red
   }
 }
