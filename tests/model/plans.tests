@@ -117,6 +117,8 @@ pub fn Plan.parent(self, cluster: Int) -> Int? { picked(@clusters[cluster].paren
 pub fn Plan.home(self, node: Int) -> Int? { picked(@nodes[node].cluster, @clusters.size) }
 pub fn Plan.node(self, pick: u8) -> Int { Int(pick) % @nodes.size }
 
+pub fn Plan.suspects(self, view: View) -> List<Int> { view.suspects.map(pick => @node(pick)) }
+
 pub fn Plan.folded_names(self) -> List<Text> {
   var folded = List<Text>()
   for n, cluster in @clusters {
