@@ -1,6 +1,6 @@
 // Works out what's hidden, and where each edge goes, when some clusters are folded into boxes. A
 // box is known by the position of its cluster. An edge only takes part if both its nodes are kept.
-import ./edge_kind { Kind, are_alike, kind_of }
+import ./combining { Kind, are_alike, kind_of }
 import ./graph { Cluster, End, Graph, root }
 
 // Where an end of an edge is drawn.

@@ -1,21 +1,17 @@
 // What there is to draw of the kept part of a graph once its chosen clusters are folded, with
 // labels and styles.
+import ./arrows { Arrow, are_arrows_of, arrow }
 import ./box_style { box_style, has_look_of }
-import ./edge_kind { are_alike, is_invisible, is_unseen }
+import ./counting { counted }
 import ./focus { Kept, nest_is_kept }
-import ./folding {
-  Anchor, Folding, Line, are_boxes, box_around, fits_in, fold, is_hidden, shows_end,
-}
-import ./graph { Cluster, Edge, End, Graph, Node, box_id, node_id, root }
+import ./folding { Anchor, Folding, are_boxes, box_around, fits_in, fold, is_hidden, shows_end }
+import ./graph { Cluster, End, Graph, Node, box_id, node_id, root }
 import ./highlight { Highlight }
 import ./omitted { Crossing, Omitted, count_omitted, crosses }
 import ./style { Attributes }
 
 // A node to draw, which is one of the graph's or the box of a folded cluster.
 pub data Shape { id: Text, node: Node }
-
-// An edge to draw.
-pub data Arrow { from: Anchor, to: Anchor, label: Text, style: Attributes }
 
 // A text that stands for left-out nodes, and has one edge to or from something that's drawn.
 pub data Marker { crossing: Crossing, label: Text }
@@ -73,15 +69,7 @@ pub fn of(graph: Graph, folded: Set<Size>, kept: Kept, highlight: Highlight) -> 
     }
   }
 
-  claim result.arrows.size == wanted.lines.size
-  claim every at, line in wanted.lines { shows_line(result.arrows[at], graph.edges, line) }
-
-  // No arrow misstates an edge that it stands for.
-  claim every at, line in wanted.lines {
-    every original in line.originals {
-      are_alike(result.arrows[at].style, graph.edges[original].style)
-    }
-  }
+  claim are_arrows_of(result.arrows, graph.edges, wanted.lines)
 
   // Graphviz would make up a node for an end that wasn't drawn.
   claim every arrow in result.arrows {
@@ -220,50 +208,6 @@ fn box_node(cluster: Cluster, kept: Int, nodes: Int, edges: Int) -> Node {
   }
 }
 
-// A combined edge shows its count, and keeps only what's true of all the edges that it stands for.
-fn arrow(edges: [Edge], line: Line) -> Arrow {
-  proved require line.originals.size > 0 and every at in line.originals { at < edges.size }
-  proved require every at in line.originals {
-    are_alike(edges[line.originals[0]].style, edges[at].style)
-  }
-
-  claim shows_line(result, edges, line)
-  claim every at in line.originals { are_alike(result.style, edges[at].style) }
-
-  first = edges[line.originals[0]]
-  if line.originals.size == 1 {
-    return Arrow { from: line.from, to: line.to, label: first.label, style: first.style }
-  }
-
-  count = line.originals.size.with_noun("edge")
-  has_label =
-    not first.label.is_empty() and line.originals.all(at => edges[at].label == first.label)
-  var style = shared_style(first.style, edges, line.originals)
-
-  // If one of the edges is invisible then they all are, even if their styles differ.
-  if is_invisible(first.style) and not style.has("style") { style["style"] = "invis" }
-  Arrow {
-    from: line.from,
-    to: line.to,
-    label: if has_label { "{first.label} ({count})" } else { count },
-    style,
-  }
-}
-
-fn shared_style(style: Attributes, edges: [Edge], originals: [Size]) -> Attributes {
-  proved require every at in originals { at < edges.size }
-  claim every name: Text {
-    result.get(name) == shared_value(name, style.get(name), edges, originals)
-  }
-
-  var shared = copy style
-  for at in originals {
-    shared.retain((name, value) => edges[at].style.get(name) == value)
-  }
-
-  shared
-}
-
 fn marker(crossing: Crossing, edges: Int) -> Marker {
   claim result.crossing == crossing and result.label == counted(edges, "more edge")
 
@@ -369,33 +313,6 @@ pub spec fn shape_id(anchor: Anchor) -> [u8] {
   }
 }
 
-spec fn shows_line(arrow: Arrow, edges: [Edge], line: Line) -> Bool {
-  at = line.originals.first() else return false
-  first = edges.get(at) else return false
-  arrow.from == line.from
-    and arrow.to == line.to
-    and arrow.label == shared_label(first.label, edges, line.originals)
-    and every name: Text {
-      arrow.style.get(name)
-        == (shared_value(name, first.style.get(name), edges, line.originals)
-          else if name == "style" and is_unseen(first.style) { "invis" } else { none })
-    }
-}
-
-// One edge keeps its label. Several show their count, after their label if they all have the same.
-spec fn shared_label(label: [u8], edges: [Edge], originals: [Size]) -> [u8] {
-  if originals.size == 1 { return label }
-  count = counted(originals.size, "edge")
-  is_shared = every at in originals { at < edges.size and edges[at].label == label }
-  if is_shared and label.size > 0 { label + " (" + count + ")" } else { count }
-}
-
-// An attribute is kept just if all the edges give it the same value.
-spec fn shared_value(name: Text, value: Text?, edges: [Edge], originals: [Size]) -> Text? {
-  is_shared = every at in originals { at < edges.size and edges[at].style.get(name) == value }
-  if is_shared { value } else { none }
-}
-
 spec fn is_note_of(note: Text?, omitted: Omitted) -> Bool {
   text = note else return omitted.nodes == 0
   omitted.nodes != 0
@@ -408,10 +325,6 @@ spec fn lent(diagram: Attributes, color_name: Str, name: Text) -> Text? {
   if (diagram.get("fontcolor") else "") == "" { return none }
   if name == color_name { return diagram.get("fontcolor") }
   if name == "colorscheme" and diagram.get(name) != "" { diagram.get(name) } else { none }
-}
-
-spec fn counted(count: Int, noun: [u8]) -> [u8] {
-  decimal_with_commas(count) + " " + noun + if count == 1 { "" } else { "s" }
 }
 
 spec fn are_boxes_kept(graph: Graph, kept: Kept, folding: Folding) -> Bool {

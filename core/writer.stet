@@ -5,11 +5,12 @@
 // cluster sets its own last. A default only reaches what comes after it, so markers, their edges
 // and the note come before the defaults. They take nothing from those that way, and the rest can
 // still share a style.
+import ./arrows { Arrow }
 import ./defaults { Factored, Member, factor }
 import ./escaping { escape_label, escape_value, quote }
 import ./folding { Anchor }
 import ./graph { Cluster, End, box_id, cluster_id, marker_id, node_id, note_id, root }
-import ./picture { Arrow, Marker, Picture, Shape, shape_id }
+import ./picture { Marker, Picture, Shape, shape_id }
 import ./style { Attributes }
 
 // Deeper clusters aren't indented further, or the text would grow with the square of their depth.
