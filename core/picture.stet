@@ -1,7 +1,7 @@
 // What there is to draw of the kept part of a graph once its chosen clusters are folded, with
 // labels and styles.
 import ./arrows { Arrow, are_arrows_of, arrow }
-import ./box_style { box_style, has_look_of }
+import ./box as box_style { box_node, is_box_node }
 import ./counting { counted }
 import ./focus { Kept, nest_is_kept }
 import ./folding { Anchor, Folding, are_boxes, box_around, fits_in, fold, is_hidden, shows_end }
@@ -196,18 +196,6 @@ fn shapes(graph: Graph, kept: Kept, folding: Folding, highlight: Highlight) -> L
   drawn
 }
 
-fn box_node(cluster: Cluster, kept: Int, nodes: Int, edges: Int) -> Node {
-  claim is_box_node(result, cluster, kept, nodes, edges)
-
-  part = if kept < nodes { "{kept.with_commas()} of " } else { "" }
-  counts = "{part}{nodes.with_noun("node")}, {edges.with_noun("edge")}"
-  Node {
-    label: :text(if cluster.label.is_empty() { counts } else { "{cluster.label}\n{counts}" }),
-    style: box_style(cluster.style),
-    cluster: cluster.parent,
-  }
-}
-
 fn marker(crossing: Crossing, edges: Int) -> Marker {
   claim result.crossing == crossing and result.label == counted(edges, "more edge")
 
@@ -294,16 +282,6 @@ spec fn shows_box(shape: Shape, graph: Graph, kept: Kept, folding: Folding, box:
   0 <= box < min(graph.clusters.size, folding.inner_edges.size)
     and shape.id == "folded_" + signed_decimal(box)
     and is_box_node(shape.node, graph.clusters[box], kept_nodes, nodes, folding.inner_edges[box])
-}
-
-// The box is where its cluster was, and shows its label above the counts.
-spec fn is_box_node(box: Node, cluster: Cluster, kept: Int, nodes: Int, edges: Int) -> Bool {
-  heading = if cluster.label.is_empty() { "".bytes } else { cluster.label.bytes + "\n" }
-  part = if kept < nodes { decimal_with_commas(kept) + " of " } else { "".bytes }
-  box.cluster == cluster.parent
-    and has_look_of(box.style, cluster.style)
-    and box.label is :text(text)
-    and text == heading + part + counted(nodes, "node") + ", " + counted(edges, "edge")
 }
 
 pub spec fn shape_id(anchor: Anchor) -> [u8] {

@@ -1,5 +1,30 @@
-// Gives the box of a folded cluster the look that the cluster had.
+// The box of a folded cluster, which counts what's inside it and has the look that the cluster had.
+import ./counting { counted }
+import ./graph { Cluster, Node }
 import ./style { Attributes }
+
+// `kept` is how many of its nodes a view keeps.
+pub fn box_node(cluster: Cluster, kept: Int, nodes: Int, edges: Int) -> Node {
+  claim is_box_node(result, cluster, kept, nodes, edges)
+
+  part = if kept < nodes { "{kept.with_commas()} of " } else { "" }
+  counts = "{part}{nodes.with_noun("node")}, {edges.with_noun("edge")}"
+  Node {
+    label: :text(if cluster.label.is_empty() { counts } else { "{cluster.label}\n{counts}" }),
+    style: box_style(cluster.style),
+    cluster: cluster.parent,
+  }
+}
+
+// The box is where its cluster was, and shows its label above the counts.
+pub spec fn is_box_node(box: Node, cluster: Cluster, kept: Int, nodes: Int, edges: Int) -> Bool {
+  heading = if cluster.label.is_empty() { "".bytes } else { cluster.label.bytes + "\n" }
+  part = if kept < nodes { decimal_with_commas(kept) + " of " } else { "".bytes }
+  box.cluster == cluster.parent
+    and has_look_of(box.style, cluster.style)
+    and box.label is :text(text)
+    and text == heading + part + counted(nodes, "node") + ", " + counted(edges, "edge")
+}
 
 // These mean the same on a node as on a cluster. Others don't: margin, for one, is in inches on a
 // node and in points on a cluster.
@@ -12,7 +37,7 @@ const carried_over: List<Text> = [
 // What Graphviz fills a frame with, if it has no color. Every color scheme has this name.
 const default_fill = "lightgrey"
 
-pub fn box_style(cluster: Attributes) -> Attributes {
+fn box_style(cluster: Attributes) -> Attributes {
   claim has_look_of(result, cluster)
 
   var box = cluster.filter((name, _) => carried_over.has(name))
@@ -40,6 +65,19 @@ pub fn box_style(cluster: Attributes) -> Attributes {
   box
 }
 
+// It's a box that can be seen, with its cluster's font, line width, tooltip and link.
+spec fn has_look_of(box: Attributes, cluster: Attributes) -> Bool {
+  box.get("shape") == "box3d"
+    and not (box.get("style") else "").contains("invis")
+    and every name: Text {
+      if is_copied_exactly(name) { box.get(name) == cluster.get(name) }
+    }
+}
+
+spec fn is_copied_exactly(name: Str) -> Bool {
+  name is "fontname" | "fontsize" | "fontcolor" | "penwidth" | "tooltip" | "URL" | "href" | "target"
+}
+
 // Graphviz takes an empty color as one that isn't set.
 fn color_in(cluster: Attributes, name: Str) -> Str? {
   color = try cluster.get(name)
@@ -60,20 +98,7 @@ fn without_invisible(styles: [Text]) -> Text {
   visible.join(",")
 }
 
-// The rest is only for the claims.
-
-// It's a box that can be seen, with its cluster's font, line width, tooltip and link.
-pub spec fn has_look_of(box: Attributes, cluster: Attributes) -> Bool {
-  box.get("shape") == "box3d"
-    and not (box.get("style") else "").contains("invis")
-    and every name: Text {
-      if is_kept(name) { box.get(name) == cluster.get(name) }
-    }
-}
-
-spec fn is_kept(name: Str) -> Bool {
-  name is "fontname" | "fontsize" | "fontcolor" | "penwidth" | "tooltip" | "URL" | "href" | "target"
-}
+// The rest is only for the proofs.
 
 proof fn comma_spells_nothing(before: [u8], after: [u8]) {
   require not before.contains("invis"), not after.contains("invis")
