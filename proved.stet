@@ -4,7 +4,7 @@ import ./core/folding { fold }
 import ./core/graph { End, Graph, Node, box_id, cluster_id, marker_id, node_id, note_id }
 import ./core/highlight { Highlight }
 import ./core/label { Label, Point }
-import ./core/omitted { count_omitted }
+import ./core/markers { count_omitted }
 import ./core/reading { identifier, shown, text_of, values_are_paired }
 import ./core/style { Attributes }
 import ./dotgraph { Diagram }

@@ -2,19 +2,14 @@
 // labels and styles.
 import ./arrows { Arrow, are_arrows_of, arrow }
 import ./box as box_style { box_node, is_box_node }
-import ./counting { counted }
 import ./focus { Kept, nest_is_kept }
 import ./folding { Anchor, Folding, are_boxes, box_around, fits_in, fold, is_hidden, shows_end }
 import ./graph { Cluster, End, Graph, Node, box_id, node_id, root }
 import ./highlight { Highlight }
-import ./omitted { Crossing, Omitted, count_omitted, crosses }
-import ./style { Attributes }
+import ./markers { Remarks, count_omitted, crosses }
 
 // A node to draw, which is one of the graph's or the box of a folded cluster.
 pub data Shape { id: Text, node: Node }
-
-// A text that stands for left-out nodes, and has one edge to or from something that's drawn.
-pub data Marker { crossing: Crossing, label: Text }
 
 pub type Picture {
   // All of the graph's, so that folding doesn't change an identifier.
@@ -23,10 +18,7 @@ pub type Picture {
   pub readonly is_open: List<Bool>,
   pub readonly shapes: List<Shape>,
   pub readonly arrows: List<Arrow>,
-  pub readonly markers: List<Marker>,
-  pub readonly note: Text?,
-  pub readonly marker_style: Attributes,  // The note has this too.
-  pub readonly marker_edge_style: Attributes,
+  pub readonly remarks: Remarks,
   pub readonly is_sideways: Bool,
 }
   claim @clusters.size > 0 and @clusters[root].parent == root and @is_open.size == @clusters.size
@@ -76,30 +68,13 @@ pub fn of(graph: Graph, folded: Set<Size>, kept: Kept, highlight: Highlight) -> 
     has_id(result.shapes, shape_id(arrow.from)) and has_id(result.shapes, shape_id(arrow.to))
   }
 
-  // There's one marker for each crossing, and it's attached to something that's drawn.
-  claim result.markers.size == missing.crossings.size
-  claim every at, entry in missing.crossings.entry_list() {
-    result.markers[at].crossing == entry.key
-      and result.markers[at].label == counted(entry.value, "more edge")
+  claim result.remarks.tell_of(missing, graph.clusters[root].style)
+  claim every marker in result.remarks.markers {
+    has_id(result.shapes, shape_id(marker.crossing.anchor))
   }
 
-  claim every marker in result.markers { has_id(result.shapes, shape_id(marker.crossing.anchor)) }
-  claim is_note_of(result.note, missing)
-  claim if kept.is_everything() { result.markers.is_empty() and result.note is none }
-
-  // They take nothing from any style but the diagram's font color and its scheme.
-  claim every name: Text {
-    result.marker_style.get(name)
-      == if name == "shape" {
-        "plaintext"
-      } else {
-        lent(graph.clusters[root].style, "fontcolor", name)
-      }
-  }
-
-  claim every name: Text {
-    result.marker_edge_style.get(name)
-      == if name == "style" { "dashed" } else { lent(graph.clusters[root].style, "color", name) }
+  claim if kept.is_everything() {
+    result.remarks.markers.is_empty() and result.remarks.note is none
   }
 
   folding = fold(graph, folded, kept.nodes)
@@ -144,10 +119,7 @@ pub fn of(graph: Graph, folded: Set<Size>, kept: Kept, highlight: Highlight) -> 
     ),
     shapes: drawn,
     arrows: folding.lines.map(line => arrow(graph.edges, line)),
-    markers: omitted.crossings.map((crossing, edges) => marker(crossing, edges)),
-    note: note(omitted),
-    marker_style: with_font_color(Map.of_pairs([("shape", "plaintext")]), "fontcolor", graph),
-    marker_edge_style: with_font_color(Map.of_pairs([("style", "dashed")]), "color", graph),
+    remarks: Remarks(omitted, graph.clusters[root].style),
     is_sideways: graph.is_sideways(),
   }
 }
@@ -194,31 +166,6 @@ fn shapes(graph: Graph, kept: Kept, folding: Folding, highlight: Highlight) -> L
   }
 
   drawn
-}
-
-fn marker(crossing: Crossing, edges: Int) -> Marker {
-  claim result.crossing == crossing and result.label == counted(edges, "more edge")
-
-  Marker { crossing, label: edges.with_noun("more edge") }
-}
-
-fn note(omitted: Omitted) -> Text? {
-  claim is_note_of(result, omitted)
-
-  if omitted.nodes == 0 { return none }
-  "Not shown: {omitted.nodes.with_noun("node")}, {omitted.edges.with_noun("edge")}"
-}
-
-// Sets an attribute to the diagram's font color, if it has one, since that shows on its background.
-// A color such as "2" only has a meaning in its scheme.
-fn with_font_color(take style: Attributes, name: Str, graph: Graph) -> Attributes {
-  diagram = graph.clusters[root].style
-  if diagram.get("fontcolor") is some(color) and color != "" {
-    style[name] = color
-    if diagram.get("colorscheme") is some(scheme) and scheme != "" { style["colorscheme"] = scheme }
-  }
-
-  style
 }
 
 // The rest is only for the claims.
@@ -289,20 +236,6 @@ pub spec fn shape_id(anchor: Anchor) -> [u8] {
     :node(end) => "n" + signed_decimal(end.node)
     :box(cluster) => "folded_" + signed_decimal(cluster)
   }
-}
-
-spec fn is_note_of(note: Text?, omitted: Omitted) -> Bool {
-  text = note else return omitted.nodes == 0
-  omitted.nodes != 0
-    and text
-      == "Not shown: " + counted(omitted.nodes, "node") + ", " + counted(omitted.edges, "edge")
-}
-
-// The value that an attribute gets from the diagram, if its font color is lent as `color_name`.
-spec fn lent(diagram: Attributes, color_name: Str, name: Text) -> Text? {
-  if (diagram.get("fontcolor") else "") == "" { return none }
-  if name == color_name { return diagram.get("fontcolor") }
-  if name == "colorscheme" and diagram.get(name) != "" { diagram.get(name) } else { none }
 }
 
 spec fn are_boxes_kept(graph: Graph, kept: Kept, folding: Folding) -> Bool {

@@ -10,7 +10,8 @@ import ./defaults { Factored, Member, factor }
 import ./escaping { escape_label, escape_value, quote }
 import ./folding { Anchor }
 import ./graph { Cluster, End, box_id, cluster_id, marker_id, node_id, note_id, root }
-import ./picture { Marker, Picture, Shape, shape_id }
+import ./markers { Marker }
+import ./picture { Picture, Shape, shape_id }
 import ./style { Attributes }
 
 // Deeper clusters aren't indented further, or the text would grow with the square of their depth.
@@ -44,7 +45,7 @@ pub fn write(picture: Picture) -> Text {
       output.open(picture, styles, inner, contents[inner].shapes)
     } else {
       if cluster == root {
-        output.marker_edges(picture.markers, picture.marker_edge_style)
+        output.marker_edges(picture.remarks.markers, picture.remarks.edge_style)
         output.edges(picture.arrows)
       }
 
@@ -107,9 +108,9 @@ fn Output.node(edit self, shape: Shape, own_style: Attributes, is_sideways: Bool
 }
 
 fn Output.markers_and_note(edit self, picture: Picture) {
-  look = settings(picture.marker_style).join(", ")
-  for at, marker in picture.markers { @bare_text(marker_id(at), marker.label, look) }
-  if picture.note is some(note) { @bare_text(note_id, note, look) }
+  look = settings(picture.remarks.text_style).join(", ")
+  for at, marker in picture.remarks.markers { @bare_text(marker_id(at), marker.label, look) }
+  if picture.remarks.note is some(note) { @bare_text(note_id, note, look) }
 }
 
 fn Output.bare_text(edit self, id: Str, text: Str, look: Str) {
