@@ -11,7 +11,8 @@ import ./escaping { escape_label, escape_value, quote }
 import ./folding { Anchor }
 import ./graph { Cluster, End, box_id, cluster_id, marker_id, node_id, note_id, root }
 import ./markers { Marker }
-import ./picture { Picture, Shape, shape_id }
+import ./picture { Picture }
+import ./shapes { Shape, shape_id }
 import ./style { Attributes }
 
 // Deeper clusters aren't indented further, or the text would grow with the square of their depth.
