@@ -13,6 +13,7 @@ import ./core/label as labels
 import ./core/picture
 import ./core/problem
 import ./core/style
+import ./core/view { View }
 import ./core/writer
 
 pub type Direction = focus.Direction
@@ -21,6 +22,10 @@ pub type Problem = problem.Problem
 pub type Style = style.Style
 
 // A directed graph whose nodes are values of your own type. Equal values are the same node.
+//
+// The `where` says less than the claim below it, and is still needed. A claim on a generic type is
+// only proved for the types of node that are used here, while a `where` holds for any. So it's the
+// `where` that shows each position to be in range, and that no call panics, for a user's own type.
 pub type Diagram<Node: Key + Copy + Owned> {
   graph: graph.Graph,
   // These are in the graph's order, so a key's position is that of its node or cluster.
@@ -173,15 +178,15 @@ pub fn Diagram.id_of(self, node: Node) -> Text? {
 // Returns the whole diagram as DOT text.
 pub fn Diagram.to_dot(self) -> Text {
   claim before writer.write(drawn) {
-    every node in @nodes { @is_drawn(node, drawn) }
+    every node in @nodes { @is_drawn(node, drawn, Highlight {}) }
   }
 
   // What's returned is the text of this diagram's picture, with nothing folded.
-  claim before picture.of(source, folded, kept, overlay) {
+  claim before picture.of(source, folded, kept, highlight) {
     identical(source, @graph)
       and folded.is_empty()
       and kept.is_everything()
-      and overlay.suspects.is_empty()
+      and highlight.suspects.is_empty()
   }
 
   claim before writer.write(drawn) { last picture.of returned made and identical(made, drawn) }
@@ -194,19 +199,19 @@ pub fn Diagram.to_dot(self) -> Text {
 // inside another, only the outer box is drawn. The diagram itself isn't changed.
 pub fn Diagram.to_folded_dot(self, clusters: [Text]) -> Text fails Problem {
   claim fails == clusters.any(name => not @cluster_names.has(name))
-  claim before picture.of(_, folded, _, _) {
-    every at, name in @cluster_names.keys() { folded.has(at + 1) == clusters.has(name) }
-  }
 
   // What's returned is the text of this diagram's picture, with just those clusters folded.
-  claim before picture.of(source, _, kept, overlay) {
-    identical(source, @graph) and kept.is_everything() and overlay.suspects.is_empty()
+  claim before picture.of(source, folded, kept, highlight) {
+    identical(source, @graph)
+      and @are_positions_of_clusters(folded, clusters)
+      and kept.is_everything()
+      and highlight.suspects.is_empty()
   }
 
   claim before writer.write(drawn) { last picture.of returned made and identical(made, drawn) }
   claim if succeeds { last writer.write returned text and text == result }
 
-  writer.write(@draw(Set.of(clusters.map(name => @container(name)))))
+  writer.write(@draw(@positions_of_clusters(clusters)))
 }
 
 // Returns the DOT text of just the nodes that are within some steps of the suspects. If there are
@@ -229,90 +234,42 @@ pub fn Diagram.to_focused_dot(
       or steps < 0
       or (limit else 0) < 0)
 
-  // Each suspect is drawn as itself, under the highlight.
-  claim before writer.write(drawn) {
-    last Highlight.new returned made
-      and every node in suspects { @is_drawn_under(made, node, drawn) }
-  }
-
-  claim before writer.write(drawn) {
-    not highlight.attributes.is_empty() or every node in suspects { @is_drawn(node, drawn) }
-  }
-
-  // No other node takes anything from it.
-  claim before writer.write(drawn) {
-    every position, node in @nodes.keys() {
-      suspects.has(node) or every shape in drawn.shapes {
-        shape.id != graph.node_id(position) or identical(shape.node, @graph.nodes[position])
-      }
-    }
-  }
-
-  claim before Highlight.new(source, chosen, attributes) {
+  // What's returned is the text of the view that was asked for.
+  claim before View.draw(view, source) {
     identical(source, @graph)
-      and @are_positions(chosen, suspects)
-      and identical(attributes, highlight.attributes)
+      and @are_positions_of_nodes(view.suspects, suspects)
+      and (view.steps, view.direction, view.limit) == (steps, direction, limit)
+      and @are_positions_of_clusters(view.folded, folded)
+      and identical(view.highlight, highlight.attributes)
   }
 
-  // The search and the folding are given just what was asked for.
-  claim before focus.nearest(source, from, reach, way, most) {
-    identical(source, @graph)
-      and @are_positions(from, suspects)
-      and reach == steps
-      and way == direction
-      and most == limit
-  }
-
-  claim before focus.foldable(source, chosen, holding) {
-    identical(source, @graph)
-      and @are_positions(holding, suspects)
-      and every at, name in @cluster_names.keys() { chosen.has(at + 1) == folded.has(name) }
-  }
-
-  // What's returned is the text of the picture that they lead to.
-  claim before focus.only(source, near) {
-    identical(source, @graph) and last focus.nearest returned found and found == near
-  }
-
-  claim before picture.of(source, boxes, part, laid) {
-    identical(source, @graph)
-      and (last focus.foldable returned chosen and identical(chosen, boxes))
-      and (last focus.only returned made and identical(made, part))
-      and (last Highlight.new returned given and identical(given, laid))
-  }
-
-  claim before writer.write(drawn) { last picture.of returned made and identical(made, drawn) }
+  claim before writer.write(drawn) { last View.draw returned made and identical(made, drawn) }
   claim if succeeds { last writer.write returned text and text == result }
+
+  // Each suspect is drawn as itself, under the highlight, and no other node takes anything from it.
+  claim every View.draw(view, _) returned drawn {
+    @highlights_just(drawn, suspects, Highlight(@graph, view.suspects, view.highlight))
+  }
 
   if suspects.is_empty() { fail :no_suspects }
   if steps < 0 { fail :negative_steps }
   if limit is some(most) and most < 0 { fail :negative_limit }
-  starts = Set.of(suspects.map(node => @suspect(node)))
-  named = Set.of(folded.map(name => @container(name)))
-
-  kept = focus.only(@graph, focus.nearest(@graph, starts, steps, direction, limit))
-  overlay = Highlight(@graph, starts, highlight.attributes)
-  view = picture.of(@graph, focus.foldable(@graph, named, starts), kept, overlay)
-  prove every position in starts {
-    any shape in view.shapes {
-      shape.id == graph.node_id(position)
-        and overlay.shows(shape.node, position, @graph.nodes[position])
-    }
+  view = View {
+    suspects: @positions_of_suspects(suspects),
+    steps,
+    direction,
+    limit,
+    folded: @positions_of_clusters(folded),
+    highlight: highlight.attributes,
   }
 
-  prove every node in suspects {
-    @nodes.position(node) is some(position) and starts.has(position)
-  }
-
-  prove every position, node in @nodes.keys() { suspects.has(node) or not starts.has(position) }
-
-  writer.write(view)
+  writer.write(view.draw(@graph))
 }
 
 fn Diagram.draw(self, folded: Set<Size>) -> picture.Picture {
   // A node is drawn, with the identifier that `id_of` gives, unless it's in a folded cluster.
   claim every position, node in @nodes.keys() {
-    @is_drawn(node, result) == not folding.is_hidden(@graph, folded, position)
+    @is_drawn(node, result, Highlight {}) == not folding.is_hidden(@graph, folded, position)
   }
 
   picture.of(@graph, folded, focus.everything(@graph), Highlight {})
@@ -323,6 +280,17 @@ fn Diagram.container(self, inside: Str?) -> Size fails Problem {
 
   name = inside else return graph.root
   1 + (@cluster_names.position(name) else fail :unknown_cluster(name))
+}
+
+fn Diagram.positions_of_clusters(self, names: [Text]) -> Set<Size> fails Problem {
+  Set.of(names.map(name => @container(name)))
+}
+
+fn Diagram.positions_of_suspects(self, suspects: [Node]) -> Set<Size> fails Problem {
+  claim fails == suspects.any(node => not @has_node(node))
+  claim if succeeds { @are_positions_of_nodes(result, suspects) }
+
+  Set.of(suspects.map(node => @suspect(node)))
 }
 
 fn Diagram.suspect(self, node: Node) -> Size fails Problem {
@@ -386,18 +354,9 @@ spec fn Diagram.stored(self, node: Node) -> graph.Node? {
   @graph.nodes.get(try @nodes.position(node))
 }
 
-spec fn Diagram.is_drawn(self, node: Node, drawn: picture.Picture) -> Bool {
-  any shape in drawn.shapes {
-    @id_of(node) == shape.id and identical(@stored(node), some(shape.node))
-  }
-}
-
-spec fn Diagram.is_drawn_under(
-  self,
-  highlight: Highlight,
-  node: Node,
-  drawn: picture.Picture,
-) -> Bool {
+// The node is in the picture, with the identifier that `id_of` gives. It's just as it was stored,
+// unless it's one of the highlight's suspects.
+spec fn Diagram.is_drawn(self, node: Node, drawn: picture.Picture, highlight: Highlight) -> Bool {
   position = @nodes.position(node) else return false
   stored = @stored(node) else return false
   any shape in drawn.shapes {
@@ -405,10 +364,29 @@ spec fn Diagram.is_drawn_under(
   }
 }
 
-spec fn Diagram.are_positions(self, positions: Set<Size>, nodes: [Node]) -> Bool {
+// Each suspect is drawn under the highlight, and any other node that's drawn is as it was stored.
+spec fn Diagram.highlights_just(
+  self,
+  drawn: picture.Picture,
+  suspects: [Node],
+  highlight: Highlight,
+) -> Bool {
+  (every node in suspects { @is_drawn(node, drawn, highlight) })
+    and every position, node in @nodes.keys() {
+      suspects.has(node) or every shape in drawn.shapes {
+        shape.id != graph.node_id(position) or identical(shape.node, @graph.nodes[position])
+      }
+    }
+}
+
+spec fn Diagram.are_positions_of_nodes(self, positions: Set<Size>, nodes: [Node]) -> Bool {
   every position: Size {
     positions.has(position) == any node in nodes { @nodes.position(node) == position }
   }
+}
+
+spec fn Diagram.are_positions_of_clusters(self, positions: Set<Size>, names: [Text]) -> Bool {
+  every at, name in @cluster_names.keys() { positions.has(at + 1) == names.has(name) }
 }
 
 spec fn Diagram.has_end(self, node: Node, point: Str?) -> Bool {

@@ -44,6 +44,19 @@ pub proof fn views_count_each_edge_once(graph: Graph, folded: Set<Size>, kept: L
   }
 }
 
+// Under a highlight that sets nothing, even a suspect has to be drawn just as it is.
+pub proof fn empty_highlights_change_nothing(
+  graph: Graph,
+  suspects: Set<Size>,
+  style: Attributes,
+  position: Size,
+  node: Node,
+  drawn: Node,
+) {
+  require style.is_empty()
+  claim Highlight(graph, suspects, style).shows(drawn, position, node) == identical(drawn, node)
+}
+
 // No highlight takes away the field that an edge is attached to.
 pub proof fn highlights_keep_attached_fields(
   graph: Graph,
