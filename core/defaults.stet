@@ -7,7 +7,7 @@
 // only passes through it. Values are known by their numbers, and a `Frozen` style is shared and not
 // copied: on its way up as a cluster's vote, and on its way down as the defaults in force.
 import ./graph { root }
-import ./numbering { Numbered, has_valid_numbers, numbered, value_of }
+import ./numbering { Numbered, has_valid_numbers, numbered, overlaid, spelled_out, value_of }
 import ./poll { Poll }
 import ./style { Attributes }
 
@@ -112,14 +112,11 @@ fn declare_defaults(parents: [Size], polls: [Poll], values: Set<Text>) -> Defaul
     invariant every done in 0..cluster { is_declared(parents, in_force, declared, values, done) }
 
     inherited = if cluster == root { Frozen.of(Numbered()) } else { in_force[parent] }
-    if polls[cluster] is :counted(tally) {
-      defaults = tally.choose_defaults(inherited.value)
-      declared.push(changes(defaults, inherited.value, values))
-      in_force.push(Frozen.of(defaults))
-    } else {
-      declared.push(Attributes())
-      in_force.push(inherited)
-    }
+    chosen = polls[cluster].worth_declaring(inherited.value)
+    declared.push(spelled_out(chosen, values))
+    in_force.push(
+      if chosen.is_empty() { inherited } else { Frozen.of(overlaid(inherited.value, chosen)) }
+    )
   }
 
   prove every cluster in 0..parents.size {
@@ -132,26 +129,6 @@ fn declare_defaults(parents: [Size], polls: [Poll], values: Set<Text>) -> Defaul
   }
 
   Defaults { in_force, declared }
-}
-
-// Returns those of a cluster's defaults that it doesn't inherit.
-fn changes(defaults: Numbered, inherited: Numbered, values: Set<Text>) -> Attributes {
-  proved require has_valid_numbers(defaults, values.size)
-  claim every name: Text {
-    result.get(name)
-      == if defaults.get(name) == inherited.get(name) {
-        none
-      } else {
-        value_of(defaults, name, values)
-      }
-  }
-
-  var changed = Attributes()
-  for name, number in defaults {
-    if inherited.get(name) != number { changed[name] = values.key_at(number) }
-  }
-
-  changed
 }
 
 // Returns the part of a style that the defaults don't already say.

@@ -20,6 +20,26 @@ pub fn numbered(style: Attributes, edit values: Set<Text>) -> Numbered {
   numbers
 }
 
+// Returns the style with its values as text again.
+pub fn spelled_out(style: Numbered, values: Set<Text>) -> Attributes {
+  proved require has_valid_numbers(style, values.size)
+  claim every name: Text { result.get(name) == value_of(style, name, values) }
+
+  var attributes = Attributes()
+  for name, number in style { attributes[name] = values.key_at(number) }
+  attributes
+}
+
+// Lays one style over another. An attribute that both set keeps its place, and takes the new value.
+pub fn overlaid(take under: Numbered, over: Numbered) -> Numbered {
+  claim every name: Text {
+    result.get(name) == (over.get(name) else (old under).get(name))
+  }
+
+  for name, number in over { under[name] = number }
+  under
+}
+
 // The rest is only for the claims.
 
 pub spec fn value_of(style: Numbered, name: Text, values: Set<Text>) -> Text? {

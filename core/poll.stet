@@ -8,7 +8,7 @@ import ./style { Attributes }
 pub type Poll = empty | unopposed(Frozen<Numbered>) | counted(Tally)
 
 // For each attribute that every voter has set, how many of them gave it each value.
-pub type Tally { counts: Map<Text, Map<Size, Int>> }
+type Tally { counts: Map<Text, Map<Size, Int>> }
   claim every _, values in @counts {
     every _, count in values { count >= 0 }
   }
@@ -43,6 +43,31 @@ pub fn Poll.outcome(self) -> Frozen<Numbered>? {
     :unopposed(style) => style
     :counted(tally) => Frozen.of(tally.winners())
   }
+}
+
+// Returns the defaults that the poll's cluster should declare. Declaring one takes a setting
+// itself, so a winner is only chosen if it saves at least two more than the inherited value does.
+// Those that replace an inherited default come first, in the inherited order.
+pub fn Poll.worth_declaring(self, inherited: Numbered) -> Numbered {
+  proved require @allows(inherited)
+  claim every name, _ in result { @has(name) }
+  claim every value_count: Size {
+    if @has_valid_votes(value_count) { has_valid_numbers(result, value_count) }
+  }
+
+  :counted(tally) = self else return Numbered()
+  winners = tally.winners()
+  var chosen = Numbered()
+  for name, value in inherited {
+    winner = winners[name]
+    if tally.votes_for(name, winner) - tally.votes_for(name, value) >= 2 { chosen[name] = winner }
+  }
+
+  for name, winner in winners {
+    if not inherited.has(name) and tally.votes_for(name, winner) >= 2 { chosen[name] = winner }
+  }
+
+  chosen
 }
 
 fn Tally.new(first: Numbered) -> Tally {
@@ -94,22 +119,6 @@ fn Tally.winners(self) -> Numbered {
   }
 
   winners
-}
-
-// Returns the defaults that are to be in force in the tally's cluster. Declaring one takes a
-// setting itself, so a winner is only chosen if it saves at least two more than the inherited value
-// does.
-pub fn Tally.choose_defaults(self, inherited: Numbered) -> Numbered {
-  claim every name, _ in inherited { result.has(name) }
-  claim every name, _ in result { inherited.has(name) or @counts.has(name) }
-
-  var defaults = copy inherited
-  for name, winner in @winners() {
-    already_saved = if inherited.get(name) is some(value) { @votes_for(name, value) } else { 0 }
-    if @votes_for(name, winner) - already_saved >= 2 { defaults[name] = winner }
-  }
-
-  defaults
 }
 
 fn Tally.votes_for(self, name: Str, value: Size) -> Int {
