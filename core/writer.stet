@@ -10,9 +10,9 @@ import ./defaults { Factored, Member, factor }
 import ./escaping { escape_label, escape_value, quote }
 import ./folding { Anchor }
 import ./graph { Cluster, End, box_id, cluster_id, marker_id, node_id, note_id, root }
-import ./markers { Marker }
+import ./markers { Remarks }
 import ./picture { Picture }
-import ./shapes { Shape, shape_id }
+import ./shapes { shape_id }
 import ./style { Attributes }
 
 // Deeper clusters aren't indented further, or the text would grow with the square of their depth.
@@ -21,39 +21,24 @@ const deepest_indent = 16
 // The positions of what's directly inside a cluster. The inner clusters are listed last first.
 type Contents { shapes: List<Size> = [], clusters: List<Size> = [] }
 
-// The open clusters are kept in a list and not in a recursion, so they may nest to any depth.
-type Output { text: Text = "", path: List<Size> = [] }
+// `path` has the subgraphs that are open. They're kept in a list and not in a recursion, so they
+// may nest to any depth.
+type Output { text: Text, path: List<Size> = [] }
 
 pub fn write(picture: Picture) -> Text {
-  var contents = contents_of_clusters(picture)
+  contents = contents_of_clusters(picture)
   styles = factor(
     picture.clusters.map(cluster => cluster.parent),
     picture.shapes.map(shape => Member { cluster: shape.node.cluster, style: shape.node.style }),
   )
 
-  var output = Output {}
-  output.open(picture, styles, root, contents[root].shapes)
-
-  // Each step opens or closes a cluster.
-  steps = 2 * picture.clusters.size
-  for step in 0..steps {
-    invariant output.path.is_empty() or 2 * waiting(contents) + output.path.size <= steps - step
-    invariant every open in output.path { open < contents.size }
-    invariant are_in_range(picture, contents)
-
-    cluster = output.path.last() else break
-    if contents[cluster].clusters.pop() is some(inner) {
-      output.open(picture, styles, inner, contents[inner].shapes)
-    } else {
-      if cluster == root {
-        output.marker_edges(picture.remarks.markers, picture.remarks.edge_style)
-        output.edges(picture.arrows)
-      }
-
-      output.close(picture.clusters[cluster])
-    }
-  }
-
+  var output = Output { text: "digraph \{\n" }
+  output.markers_and_note(picture.remarks)
+  output.nodes(picture, styles, root, contents[root].shapes)
+  output.subgraphs(picture, styles, contents)
+  output.marker_edges(picture.remarks)
+  output.edges(picture.arrows)
+  output.own_attributes(picture.clusters[root])
   output.finish()
 }
 
@@ -62,86 +47,98 @@ fn contents_of_clusters(picture: Picture) -> List<Contents> {
 
   var contents = List.filled(picture.clusters.size, Contents {})
   for at, shape in picture.shapes { contents[shape.node.cluster].shapes.push(at) }
-  for at, cluster in reverse picture.clusters {
-    if at != root and picture.is_open[at] { contents[cluster.parent].clusters.push(at) }
+  for at in reverse 1..picture.clusters.size {
+    if picture.is_open[at] { contents[picture.clusters[at].parent].clusters.push(at) }
   }
 
   contents
 }
 
-// Begins a cluster, and writes its defaults and the shapes that are directly inside it.
-fn Output.open(edit self, picture: Picture, styles: Factored, cluster: Size, shapes: [Size]) {
+fn Output.markers_and_note(edit self, remarks: Remarks) {
+  look = settings(remarks.text_style)
+  for at, marker in remarks.markers { @statement(marker_id(at), labeled(marker.label, look)) }
+  if remarks.note is some(note) { @statement(note_id, labeled(note, look)) }
+}
+
+// Writes a cluster's defaults, and the shapes that are directly inside it.
+fn Output.nodes(edit self, picture: Picture, styles: Factored, cluster: Size, shapes: [Size]) {
   proved require cluster < styles.declared.size and styles.own.size == picture.shapes.size
   proved require every at in shapes { at < picture.shapes.size }
-  claim @path == old @path + [cluster]
 
-  @line(if cluster == root { "digraph \{" } else { "subgraph {cluster_id(cluster)} \{" })
-  @path.push(cluster)
-  if cluster == root { @markers_and_note(picture) }
-  @defaults("node", styles.declared[cluster])
+  @statement_if_any("node", settings(styles.declared[cluster]))
   for at in shapes {
-    @node(picture.shapes[at], styles.own[at], picture.is_sideways)
+    // Even an empty label is written, or the node would show its identifier.
+    label = picture.shapes[at].node.label.escaped(picture.is_sideways)
+    @statement(picture.shapes[at].id, with_label(label, settings(styles.own[at])))
   }
 }
 
-fn Output.close(edit self, cluster: Cluster) {
-  own = labeled(cluster.label, cluster.style)
-  if not own.is_empty() { @statement("graph", own) }
-  _ = @path.pop()
-  @line("}")
-}
-
-fn Output.finish(take self) -> Text {
-  // Every cluster that was opened has been closed.
+// Writes each cluster that has a frame, with all that's inside it.
+fn Output.subgraphs(edit self, picture: Picture, styles: Factored, take contents: List<Contents>) {
+  proved require styles.declared.size == picture.clusters.size
+  proved require styles.own.size == picture.shapes.size
+  proved require are_in_range(picture, contents), waiting(contents) < picture.clusters.size
   proved require @path.is_empty()
+  claim @path.is_empty()
 
-  @text
+  // Each step opens or closes a subgraph.
+  steps = 2 * picture.clusters.size
+  for step in 0..steps {
+    invariant 2 * waiting(contents) + @path.size <= steps - step
+    invariant every open in @path { open < contents.size }
+    invariant are_in_range(picture, contents)
+
+    if contents[@path.last() else root].clusters.pop() is some(inner) {
+      @line("subgraph {cluster_id(inner)} \{")
+      @path.push(inner)
+      @nodes(picture, styles, inner, contents[inner].shapes)
+    } else {
+      finished = @path.last() else break
+      @own_attributes(picture.clusters[finished])
+      _ = @path.pop()
+      @line("}")
+    }
+  }
 }
 
-fn Output.defaults(edit self, kind: Str, defaults: Attributes) {
-  if not defaults.is_empty() { @statement(kind, settings(defaults)) }
-}
-
-// Even an empty label is written, or the node would show its identifier.
-fn Output.node(edit self, shape: Shape, own_style: Attributes, is_sideways: Bool) {
-  label = shape.node.label.escaped(is_sideways)
-  @statement(shape.id, ["label={quote(label)}"] + settings(own_style))
-}
-
-fn Output.markers_and_note(edit self, picture: Picture) {
-  look = settings(picture.remarks.text_style).join(", ")
-  for at, marker in picture.remarks.markers { @bare_text(marker_id(at), marker.label, look) }
-  if picture.remarks.note is some(note) { @bare_text(note_id, note, look) }
-}
-
-fn Output.bare_text(edit self, id: Str, text: Str, look: Str) {
-  @line("{id} [label={quote(escape_label(text))}, {look}];")
-}
-
-fn Output.marker_edges(edit self, markers: [Marker], style: Attributes) {
-  look = settings(style).join(", ")
-  for at, marker in markers {
+fn Output.marker_edges(edit self, remarks: Remarks) {
+  look = settings(remarks.edge_style)
+  for at, marker in remarks.markers {
     (drawn, id) = (anchor_id(marker.crossing.anchor), marker_id(at))
-    (from, to) = if marker.crossing.is_leaving { (drawn, id) } else { (id, drawn) }
-    @line("{from} -> {to} [{look}];")
+    @statement(if marker.crossing.is_leaving { "{drawn} -> {id}" } else { "{id} -> {drawn}" }, look)
   }
 }
 
 fn Output.edges(edit self, arrows: [Arrow]) {
   styles = factor([root], arrows.map(arrow => Member { cluster: root, style: arrow.style }))
-  @defaults("edge", styles.declared[root])
+  @statement_if_any("edge", settings(styles.declared[root]))
   for at, arrow in arrows {
     ends = "{anchor_id(arrow.from)} -> {anchor_id(arrow.to)}"
-    @statement(ends, labeled(arrow.label, styles.own[at]))
+    @statement(ends, labeled(arrow.label, settings(styles.own[at])))
   }
 }
 
-fn Output.statement(edit self, subject: Str, settings: [Text]) {
-  @line(if settings.is_empty() { "{subject};" } else { "{subject} [{settings.join(", ")}];" })
+fn Output.own_attributes(edit self, cluster: Cluster) {
+  @statement_if_any("graph", labeled(cluster.label, settings(cluster.style)))
+}
+
+fn Output.finish(take self) -> Text {
+  // Every subgraph that was opened has been closed.
+  proved require @path.is_empty()
+
+  @text + "}\n"
+}
+
+fn Output.statement_if_any(edit self, keyword: Str, settings: Str) {
+  if not settings.is_empty() { @statement(keyword, settings) }
+}
+
+fn Output.statement(edit self, subject: Str, settings: Str) {
+  @line(if settings.is_empty() { "{subject};" } else { "{subject} [{settings}];" })
 }
 
 fn Output.line(edit self, line: Str) {
-  for _ in 0..min(@path.size, deepest_indent) { @text.add("  ") }
+  for _ in 0..min(1 + @path.size, deepest_indent) { @text.add("  ") }
   @text.add("{line}\n")
 }
 
@@ -160,16 +157,25 @@ fn anchor_id(anchor: Anchor) -> Text {
   }
 }
 
-fn labeled(label: Str, style: Attributes) -> List<Text> {
-  if label.is_empty() { return settings(style) }
-  ["label={quote(escape_label(label))}"] + settings(style)
+// Puts a label before some other settings, unless it's empty.
+fn labeled(label: Str, others: Str) -> Text {
+  if label.is_empty() { others } else { with_label(escape_label(label), others) }
 }
 
-fn settings(style: Attributes) -> List<Text> {
-  style.map((name, value) => {
+fn with_label(escaped: Str, others: Str) -> Text {
+  "label={quote(escaped)}{if others.is_empty() { "" } else { ", " }}{others}"
+}
+
+// Returns a style as it's written between brackets, as in `color=red, shape=box`.
+fn settings(style: Attributes) -> Text {
+  var text = ""
+  for name, value in style {
     escaped = if is_drawn_text(name) { escape_label(value) } else { escape_value(value) }
-    "{quote(escape_value(name))}={quote(escaped)}"
-  })
+    if not text.is_empty() { text.add(", ") }
+    text.add("{quote(escape_value(name))}={quote(escaped)}")
+  }
+
+  text
 }
 
 // Whether an attribute, such as xlabel or edgetooltip, holds text that's shown like a label.
