@@ -112,11 +112,14 @@ fn declare_defaults(parents: [Size], polls: [Poll], values: Set<Text>) -> Defaul
     invariant every done in 0..cluster { is_declared(parents, in_force, declared, values, done) }
 
     inherited = if cluster == root { Frozen.of(Numbered()) } else { in_force[parent] }
-    chosen = polls[cluster].worth_declaring(inherited.value)
-    declared.push(spelled_out(chosen, values))
-    in_force.push(
-      if chosen.is_empty() { inherited } else { Frozen.of(overlaid(inherited.value, chosen)) }
-    )
+    if polls[cluster] is :counted(tally) {
+      chosen = tally.worth_declaring(inherited.value)
+      declared.push(spelled_out(chosen, values))
+      in_force.push(Frozen.of(overlaid(inherited.value, chosen)))
+    } else {
+      declared.push(Attributes())
+      in_force.push(inherited)
+    }
   }
 
   prove every cluster in 0..parents.size {

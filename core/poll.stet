@@ -8,7 +8,7 @@ import ./style { Attributes }
 pub type Poll = empty | unopposed(Frozen<Numbered>) | counted(Tally)
 
 // For each attribute that every voter has set, how many of them gave it each value.
-type Tally { counts: Map<Text, Map<Size, Int>> }
+pub type Tally { counts: Map<Text, Map<Size, Int>> }
   claim every _, values in @counts {
     every _, count in values { count >= 0 }
   }
@@ -43,31 +43,6 @@ pub fn Poll.outcome(self) -> Frozen<Numbered>? {
     :unopposed(style) => style
     :counted(tally) => Frozen.of(tally.winners())
   }
-}
-
-// Returns the defaults that the poll's cluster should declare. Declaring one takes a setting
-// itself, so a winner is only chosen if it saves at least two more than the inherited value does.
-// Those that replace an inherited default come first, in the inherited order.
-pub fn Poll.worth_declaring(self, inherited: Numbered) -> Numbered {
-  proved require @allows(inherited)
-  claim every name, _ in result { @has(name) }
-  claim every value_count: Size {
-    if @has_valid_votes(value_count) { has_valid_numbers(result, value_count) }
-  }
-
-  :counted(tally) = self else return Numbered()
-  winners = tally.winners()
-  var chosen = Numbered()
-  for name, value in inherited {
-    winner = winners[name]
-    if tally.votes_for(name, winner) - tally.votes_for(name, value) >= 2 { chosen[name] = winner }
-  }
-
-  for name, winner in winners {
-    if not inherited.has(name) and tally.votes_for(name, winner) >= 2 { chosen[name] = winner }
-  }
-
-  chosen
 }
 
 fn Tally.new(first: Numbered) -> Tally {
@@ -119,6 +94,30 @@ fn Tally.winners(self) -> Numbered {
   }
 
   winners
+}
+
+// Returns the defaults that the tally's cluster should declare. Declaring one takes a setting
+// itself, so a winner is only chosen if it saves at least two more than the inherited value does.
+// Those that replace an inherited default come first, in the inherited order.
+pub fn Tally.worth_declaring(self, inherited: Numbered) -> Numbered {
+  proved require every name, _ in inherited { @counts.has(name) }
+  claim every name, _ in result { @counts.has(name) }
+  claim every value_count: Size {
+    if @has_valid_candidates(value_count) { has_valid_numbers(result, value_count) }
+  }
+
+  winners = @winners()
+  var chosen = Numbered()
+  for name, value in inherited {
+    winner = winners[name]
+    if @votes_for(name, winner) - @votes_for(name, value) >= 2 { chosen[name] = winner }
+  }
+
+  for name, winner in winners {
+    if not inherited.has(name) and @votes_for(name, winner) >= 2 { chosen[name] = winner }
+  }
+
+  chosen
 }
 
 fn Tally.votes_for(self, name: Str, value: Size) -> Int {
