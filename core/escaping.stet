@@ -79,7 +79,7 @@ fn visible(char: Char) -> Char {
 pub fn quote(escaped: Str) -> Text {
   claim if pairing(utf8_chars(escaped)) is :whole { identifier(result) == utf8_chars(escaped) }
 
-  if escaped.size <= piece_size and is_bare(escaped) { return escaped }
+  if escaped.size <= piece_size and needs_no_quotes(escaped) { return escaped }
 
   var quoted = "\"", piece_start = 0, is_in_escape = false
   spec var done = utf8_chars("")
@@ -103,7 +103,7 @@ pub fn quote(escaped: Str) -> Text {
   quoted + "\""
 }
 
-fn is_bare(text: Str) -> Bool {
+fn needs_no_quotes(text: Str) -> Bool {
   claim if result { reading.is_word_or_number(text) }
 
   first = text.get(0) else return false

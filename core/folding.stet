@@ -22,9 +22,9 @@ type Route =
   | rerouted(Anchor, Anchor, Kind)
   | inside(Size)
 
-pub fn fold(graph: Graph, chosen: Set<Size>, kept: [Bool]) -> Folding {
+pub fn fold(graph: Graph, folded: Set<Size>, kept: [Bool]) -> Folding {
   proved require kept.size == graph.nodes.size
-  claim are_boxes(graph.clusters, chosen, result.boxes)
+  claim are_boxes(graph.clusters, folded, result.boxes)
   claim every at in 0..graph.clusters.size { fits_in(graph.clusters, result.boxes, at) }
 
   // Each box counts just the kept edges that have both ends in it.
@@ -35,7 +35,7 @@ pub fn fold(graph: Graph, chosen: Set<Size>, kept: [Bool]) -> Folding {
 
   // Every other kept edge is in a line, and that line is drawn between the right places.
   claim every at in 0..graph.edges.size {
-    not is_kept(graph, kept, at)
+    not joins_kept_nodes(graph, kept, at)
       or hider(graph, result.boxes, at) is not none
       or any line in result.lines { line.originals.has(at) }
   }
@@ -51,7 +51,7 @@ pub fn fold(graph: Graph, chosen: Set<Size>, kept: [Bool]) -> Folding {
     every earlier in result.lines[..later] { not belong_together(graph, earlier, line) }
   }
 
-  boxes = find_boxes(graph.clusters, chosen)
+  boxes = find_boxes(graph.clusters, folded)
   routes = group_edges(graph, boxes, kept)
   var inner_edges = List.filled(graph.clusters.size, 0), lines = List<Line>()
   spec groups = routes.entry_list()
@@ -104,11 +104,13 @@ fn group_edges(graph: Graph, boxes: [Size?], kept: [Bool]) -> Map<Route, List<Si
   claim every route, originals in result {
     originals.size > 0
       and (originals.size == 1 or route is not :untouched(_, _, _))
-      and every at in originals { is_kept(graph, kept, at) and takes(graph, boxes, at, route) }
+      and every at in originals {
+        joins_kept_nodes(graph, kept, at) and takes(graph, boxes, at, route)
+      }
   }
 
   claim every at in 0..graph.edges.size {
-    if is_kept(graph, kept, at) {
+    if joins_kept_nodes(graph, kept, at) {
       result.get(route_of(graph, boxes, at)) is some(originals) and originals.has(at)
     }
   }
@@ -125,7 +127,7 @@ fn group_edges(graph: Graph, boxes: [Size?], kept: [Bool]) -> Map<Route, List<Si
       originals.size > 0
         and (originals.size == 1 or route is not :untouched(_, _, _))
         and every at in originals {
-          at < position and is_kept(graph, kept, at) and takes(graph, boxes, at, route)
+          at < position and joins_kept_nodes(graph, kept, at) and takes(graph, boxes, at, route)
         }
     }
 
@@ -134,14 +136,14 @@ fn group_edges(graph: Graph, boxes: [Size?], kept: [Bool]) -> Map<Route, List<Si
     }
 
     invariant every at in 0..position {
-      if is_kept(graph, kept, at) {
+      if joins_kept_nodes(graph, kept, at) {
         routes.get(route_of(graph, boxes, at)) is some(originals) and originals.has(at)
       }
     }
 
     if not (kept[edge.from.node] and kept[edge.to.node]) { continue }
     route = route_of(graph, boxes, position)
-    prove is_kept(graph, kept, position)
+    prove joins_kept_nodes(graph, kept, position)
     prove route is not :untouched(_, _, _) or not routes.has(route) by {
       if routes.get(route) is some(originals) {
         prove takes(graph, boxes, originals[0], route) and originals[0] < position
@@ -154,18 +156,18 @@ fn group_edges(graph: Graph, boxes: [Size?], kept: [Bool]) -> Map<Route, List<Si
   routes
 }
 
-// A cluster's contents are hidden by the outermost chosen cluster among itself and those around it.
-fn find_boxes(clusters: [Cluster], chosen: Set<Size>) -> List<Size?> {
+// A cluster's contents are hidden by the outermost folded cluster among itself and those around it.
+fn find_boxes(clusters: [Cluster], folded: Set<Size>) -> List<Size?> {
   proved require every at in 1..clusters.size { clusters[at].parent < at }
-  claim are_boxes(clusters, chosen, result)
+  claim are_boxes(clusters, folded, result)
   claim every at in 0..clusters.size { fits_in(clusters, result, at) }
 
   var boxes = List<Size?>()
   for position, cluster in clusters {
     invariant boxes.size == position
-    invariant every done in 0..position { is_box_of(clusters, chosen, done, boxes[done]) }
+    invariant every done in 0..position { is_box_of(clusters, folded, done, boxes[done]) }
 
-    own: Size? = if chosen.has(position) { position } else { none }
+    own: Size? = if folded.has(position) { position } else { none }
     boxes.push(if position == root { none } else { boxes[cluster.parent] else own })
   }
 
@@ -200,19 +202,19 @@ pub spec fn nest_of(clusters: [Cluster], cluster: Size) -> [Size] {
   nest_of(clusters, clusters[cluster].parent) + [cluster]
 }
 
-// Whether any of the clusters around a node was chosen.
-pub spec fn is_hidden(graph: Graph, chosen: Set<Size>, position: Int) -> Bool {
+// Whether any of the clusters around a node is folded.
+pub spec fn is_hidden(graph: Graph, folded: Set<Size>, position: Int) -> Bool {
   graph.nodes.get(position) is some(node)
-    and any cluster in nest_of(graph.clusters, node.cluster) { chosen.has(cluster) }
+    and any cluster in nest_of(graph.clusters, node.cluster) { folded.has(cluster) }
 }
 
-// The box is the outermost chosen cluster of the nest, and there's none if none was chosen.
-spec fn is_box_of(clusters: [Cluster], chosen: Set<Size>, cluster: Size, box: Size?) -> Bool {
-  box == nest_of(clusters, cluster).filter(each => chosen.has(each)).first()
+// The box is the outermost folded cluster of the nest, and there's none if none is folded.
+spec fn is_box_of(clusters: [Cluster], folded: Set<Size>, cluster: Size, box: Size?) -> Bool {
+  box == nest_of(clusters, cluster).filter(each => folded.has(each)).first()
 }
 
-pub spec fn are_boxes(clusters: [Cluster], chosen: Set<Size>, boxes: [Size?]) -> Bool {
-  boxes.size == clusters.size and every at, box in boxes { is_box_of(clusters, chosen, at, box) }
+pub spec fn are_boxes(clusters: [Cluster], folded: Set<Size>, boxes: [Size?]) -> Bool {
+  boxes.size == clusters.size and every at, box in boxes { is_box_of(clusters, folded, at, box) }
 }
 
 // The cluster is a frame or a box inside a frame, or else it's hidden in a box that's drawn.
@@ -240,7 +242,7 @@ spec fn hider(graph: Graph, boxes: [Size?], position: Int) -> Size? {
 }
 
 // Whether there's an edge at this position, and both its nodes are kept.
-pub spec fn is_kept(graph: Graph, kept: [Bool], position: Int) -> Bool {
+pub spec fn joins_kept_nodes(graph: Graph, kept: [Bool], position: Int) -> Bool {
   graph.edges.get(position) is some(edge)
     and kept.get(edge.from.node) == true
     and kept.get(edge.to.node) == true
@@ -248,11 +250,12 @@ pub spec fn is_kept(graph: Graph, kept: [Bool], position: Int) -> Bool {
 
 // These two only count the edges before `end`.
 pub spec fn kept_edges(graph: Graph, kept: [Bool], end: Int) -> Int {
-  range_list(0, end).count(at => is_kept(graph, kept, at))
+  range_list(0, end).count(at => joins_kept_nodes(graph, kept, at))
 }
 
 spec fn edges_in(graph: Graph, kept: [Bool], boxes: [Size?], box: Int, end: Int) -> Int {
-  range_list(0, end).count(at => is_kept(graph, kept, at) and hider(graph, boxes, at) == box)
+  range_list(0, end)
+    .count(at => joins_kept_nodes(graph, kept, at) and hider(graph, boxes, at) == box)
 }
 
 // An end stays exactly where it was, unless its node is hidden. Then it's at that node's box.
@@ -270,7 +273,7 @@ spec fn is_faithful(graph: Graph, kept: [Bool], boxes: [Size?], line: Line) -> B
     and (line.originals.size == 1 or is_rerouted(line))
     and every at in line.originals {
       at < graph.edges.size
-        and is_kept(graph, kept, at)
+        and joins_kept_nodes(graph, kept, at)
         and hider(graph, boxes, at) is none
         and shows_end(graph, boxes, line.from, graph.edges[at].from)
         and shows_end(graph, boxes, line.to, graph.edges[at].to)

@@ -6,7 +6,7 @@ fn four_nodes(edges: [(Size, Size)]) -> Graph { graph_of([0, 1, 0], [0, 1, 2, 3]
 
 const all_kept: List<Bool> = [true, true, true, true]
 
-test "the outermost chosen cluster hides all that's in it" {
+test "the outermost folded cluster hides all that's in it" {
   expect find_boxes(four_nodes([]).clusters, Set.of([2])) == [none, none, 2, none]
   expect find_boxes(four_nodes([]).clusters, Set.of([1])) == [none, 1, 1, none]
   expect find_boxes(four_nodes([]).clusters, Set.of([1, 2, 3])) == [none, 1, 1, 3]
