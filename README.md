@@ -11,8 +11,8 @@ written from Graphviz's rules, so they could share a mistake.
 
 ## An example
 
-In your own project, run `stet add DIR local/dotgraph`, where DIR is this folder. That takes about
-half a minute the first time. Then save this program as src/main.stet, and run it with `stet run`.
+In your own project, run `stet add DIR local/dotgraph`, where DIR is this folder. That can take a
+minute the first time. Then save this program as src/main.stet, and run it with `stet run`.
 
 ```stet
 import local/dotgraph { Diagram, Field, Style }
