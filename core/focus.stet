@@ -53,6 +53,7 @@ fn holders(graph: Graph, marked: [Bool]) -> List<Bool> {
   var is_holder = List.filled(graph.clusters.size, false)
   is_holder[root] = true
   for position, node in graph.nodes {
+    // So far, the cluster of each marked node is a holder, and each holder has a marked node.
     invariant is_holder.size == graph.clusters.size and is_holder[root]
     invariant every done in 0..position { not marked[done] or is_holder[graph.nodes[done].cluster] }
     invariant every at in 1..is_holder.size { not is_holder[at] or holds_any(graph, at, marked) }

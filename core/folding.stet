@@ -165,6 +165,8 @@ fn find_boxes(clusters: [Cluster], folded: Set<Size>) -> List<Size?> {
   var boxes = List<Size?>()
   for position, cluster in clusters {
     invariant boxes.size == position
+
+    // A parent comes before its clusters, so its box is already right.
     invariant every done in 0..position { is_box_of(clusters, folded, done, boxes[done]) }
 
     own: Size? = if folded.has(position) { position } else { none }

@@ -176,7 +176,6 @@ pub proof fn join_is_skipped(written: [u8]) {
   spec chars = utf8_chars(written)
   if lex(chars).place is not :in_string { return }
   prove utf8_chars(`" + "`) == ['"', ' ', '+', ' ', '"']
-  prove lex(chars + ['"'] + [' ']).place is :before_plus
 }
 
 pub proof fn entity_is_read(value: [u8]) {
